@@ -1,0 +1,30 @@
+// The stones that she can swallow.
+
+// How rough a stone still is, from perfectly smooth to `fresh_edge`.
+pub const fresh_edge = 1000
+pub type Edge = Int where 0 <= it <= fresh_edge
+
+// `bite` is the grinding that a fresh stone does in an hour, and `softness` is how fast it wears.
+pub table Rock | room: Int | weight: Int | bite: Int | softness: Int {
+  mudstone     | 1         | 1           | 3         | 12
+  sandstone    | 1         | 1           | 5         | 8
+  quartz       | 1         | 1           | 8         | 3
+  granite      | 2         | 3           | 18        | 2
+}
+
+pub data Stone { rock: Rock, edge: Edge }
+
+// The grinding that the stone does in an hour.
+pub fn Stone.bite(self) -> Int {
+  claim 0 <= result <= @rock.bite
+  claim (result == 0) == (@edge == 0)
+
+  (@rock.bite * @edge).ceil_div(fresh_edge)
+}
+
+test "a stone's bite follows its edge" {
+  expect Stone { rock: :quartz, edge: 1000 }.bite() == 8
+  expect Stone { rock: :quartz, edge: 500 }.bite() == 4
+  expect Stone { rock: :quartz, edge: 1 }.bite() == 1
+  expect Stone { rock: :quartz, edge: 0 }.bite() == 0
+}
