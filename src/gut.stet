@@ -8,7 +8,12 @@ pub const capacity = 12
 pub const bare_grind = 2
 
 // A mouthful, which has had `grinding` in the `hours` that it has spent among the stones.
-pub data Food { plant: Plant, hours: Int = 0, grinding: Int = 0 }
+pub data Food { plant: Plant, hours: Size = 0, grinding: Size = 0 } where hours < plant.hours
+
+// A mouthful that has left the gut, and all the grinding that it got.
+pub data Meal { plant: Plant, grinding: Size }
+
+pub fn Meal.energy(self) -> Int { @plant.energy_from(@grinding) }
 
 pub type Item = stone(Stone) | food(Food)
 
@@ -27,6 +32,21 @@ fn Item.weight(self) -> Int {
   if self is :stone(stone) { stone.rock.weight } else { 0 }
 }
 
+fn Item.worn(self, grit: Int) -> Item {
+  if self is :stone(stone) { :stone(stone.worn(grit)) } else { self }
+}
+
+pub fn Item.as_food(self) -> Food? {
+  if self is :food(food) { food } else { none }
+}
+
+pub fn Item.as_stone(self) -> Stone? {
+  if self is :stone(stone) { stone } else { none }
+}
+
+fn foods_in(queue: [Item]) -> List<Food> { queue.filter_map(item => item.as_food()) }
+fn stones_in(queue: [Item]) -> List<Stone> { queue.filter_map(item => item.as_stone()) }
+
 // The oldest item comes first.
 pub type Gut { pub readonly queue: List<Item> = [] }
   // Stones and food together never exceed the capacity.
@@ -41,6 +61,9 @@ pub fn Gut.weight(self) -> Int { @queue.sum(item => item.weight()) }
 
 // The grinding that the oldest food gets in the next hour.
 pub fn Gut.grind(self) -> Int { bare_grind + @queue.sum(item => item.bite()) }
+
+pub fn Gut.foods(self) -> List<Food> { foods_in(@queue) }
+pub fn Gut.stones(self) -> List<Stone> { stones_in(@queue) }
 
 // Returns false if there's no room for the item.
 fn Gut.swallow(edit self, item: Item) -> Bool {
@@ -67,4 +90,79 @@ pub fn Gut.cough_up(edit self, at: Int) -> Stone? {
   :stone(stone) = try @queue.get(at) else return none
   _ = @queue.remove(at)
   stone
+}
+
+// An hour of digestion. Every stone grinds the oldest food and is worn by it, while the rest of the
+// food waits. Returns that food if its time is up.
+pub fn Gut.churn(edit self) -> Meal? {
+  // With no food to grind, nothing wears.
+  claim if foods_in(old @queue).is_empty() { result is none and @queue == old @queue }
+
+  // Only the oldest food is ground or leaves, and it's credited with just the grinding that it got.
+  claim if foods_in(old @queue).first() is some(oldest) {
+    spec grinding = oldest.grinding + bare_grind + (old @queue).sum(item => item.bite())
+    spec waiting = foods_in(old @queue)[1..]
+    if oldest.hours + 1 == oldest.plant.hours {
+      result is some(meal)
+        and meal.plant == oldest.plant
+        and meal.grinding == grinding
+        and foods_in(@queue) == waiting
+    } else {
+      result is none
+        and foods_in(@queue).first() is some(ground)
+        and ground.plant == oldest.plant
+        and ground.hours == oldest.hours + 1
+        and ground.grinding == grinding
+        and foods_in(@queue)[1..] == waiting
+    }
+  }
+
+  // She keeps every stone, and each gets an hour's wear.
+  claim if foods_in(old @queue).first() is some(oldest) {
+    stones_in(@queue) == stones_in(old @queue).map(stone => stone.worn(oldest.plant.grit))
+  }
+
+  at = try @queue.find_where(item => item is :food(_))
+  Food { plant, hours, grinding: so_far } = @queue[at].as_food() else panic("it was found as food")
+  grinding = so_far + @grind()
+  spec before = @queue
+  proof split_at(before, at)
+  prove foods_in(before[..at]) == []
+  prove foods_in(before).first() == before[at].as_food()
+
+  is_done = hours + 1 == plant.hours
+  if is_done {
+    _ = @queue.remove(at)
+    prove @queue == before[..at] + before[at + 1..]
+  } else {
+    @queue[at] = :food(Food { plant, hours: hours + 1, grinding })
+    proof split_at(@queue, at)
+    prove @queue[..at] == before[..at] and @queue[at + 1..] == before[at + 1..]
+  }
+
+  prove stones_in(@queue) == stones_in(before)
+  prove @queue.sum(item => item.room()) <= capacity
+  proof wear_touches_only_stones(@queue, plant.grit)
+  @queue = @queue.map(item => item.worn(plant.grit))
+  if is_done { Meal { plant, grinding } } else { none }
+}
+
+proof fn split_at(queue: [Item], at: Int) {
+  require 0 <= at < queue.size
+  claim foods_in(queue) == foods_in(queue[..at]) + foods_in([queue[at]]) + foods_in(queue[at + 1..])
+  claim stones_in(queue)
+    == stones_in(queue[..at]) + stones_in([queue[at]]) + stones_in(queue[at + 1..])
+  prove queue == queue[..at] + [queue[at]] + queue[at + 1..]
+}
+
+proof fn wear_touches_only_stones(queue: [Item], grit: Int) {
+  require 0 <= grit <= 100
+  claim foods_in(queue.map(item => item.worn(grit))) == foods_in(queue)
+  claim stones_in(queue.map(item => item.worn(grit)))
+    == stones_in(queue).map(stone => stone.worn(grit))
+
+  claim queue.map(item => item.worn(grit)).sum(item => item.room())
+    == queue.sum(item => item.room())
+
+  if queue.size > 0 { wear_touches_only_stones(queue[..queue.size - 1], grit) }
 }

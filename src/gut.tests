@@ -28,3 +28,43 @@ test "she can cough up a stone, but not food" {
   expect gut.cough_up(0) == granite
   expect gut == gut_of([quartz], [:fern])
 }
+
+// The meals that leave in the next `hours`, each with its energy.
+fn digest(edit gut: Gut, hours: Int) -> List<(Plant, Int)> {
+  var meals = List<(Plant, Int)>()
+  for _ in 0..hours {
+    if gut.churn() is some(meal) { meals.push((meal.plant, meal.energy())) }
+  }
+
+  meals
+}
+
+test "quick food waits behind slow food" {
+  var gut = gut_of([], [:fern, :moss])
+  expect digest(edit gut, 5) == []
+  expect digest(edit gut, 1) == [(:fern, 7)]
+  expect digest(edit gut, 3) == [(:moss, 12)]
+  expect gut.free_room() == capacity
+}
+
+test "a stone that's swallowed halfway through a meal counts for the other half" {
+  var gut = gut_of([], [:fern])
+  _ = digest(edit gut, 3)
+  expect gut.swallow_stone(quartz)
+
+  // Three hours of 2 and three of 10 make 36 of the 96 that a fern needs.
+  expect digest(edit gut, 3) == [(:fern, 22)]
+}
+
+test "a stone that's coughed up halfway leaves its work behind" {
+  var gut = gut_of([quartz], [:fern])
+  _ = digest(edit gut, 3)
+  expect gut.cough_up(0) == Stone { rock: :quartz, edge: 982 }
+  expect digest(edit gut, 3) == [(:fern, 22)]
+}
+
+test "stones don't wear on moss or in an empty gut" {
+  var gut = gut_of([quartz], [:moss])
+  _ = digest(edit gut, 50)
+  expect gut.stones() == [quartz]
+}

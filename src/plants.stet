@@ -10,3 +10,25 @@ pub table Plant | title: Str  | room: Int | hours: Int | toughness: Int | energy
   tree_fern     | "tree fern" | 3         | 8          | 24             | 100         | 2
   cycad         | "cycad"     | 3         | 10         | 36             | 150         | 3
 }
+
+// All the grinding that it takes to get the whole of the plant's energy.
+pub fn Plant.grinding_needed(self) -> Int { @toughness * @hours }
+
+// A plant yields the same share of its energy as it got of the grinding that it needs.
+pub fn Plant.energy_from(self, grinding: Size) -> Int {
+  claim 0 <= result <= @energy
+  claim (result == @energy) == (grinding >= @toughness * @hours)
+  claim if grinding < @toughness * @hours { result == @energy * grinding / (@toughness * @hours) }
+
+  @energy * min(grinding, @grinding_needed()) / @grinding_needed()
+}
+
+pub proof fn more_grinding_never_yields_less(plant: Plant, less: Size, more: Size) {
+  require less <= more
+  claim plant.energy_from(less) <= plant.energy_from(more)
+}
+
+test "a fern yields in proportion to its grinding, up to what it holds" {
+  expect [0, 48, 95, 96, 500].map(grinding => Plant.fern.energy_from(grinding))
+    == [0, 30, 59, 60, 60]
+}

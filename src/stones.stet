@@ -22,6 +22,20 @@ pub fn Stone.bite(self) -> Int {
   (@rock.bite * @edge).ceil_div(fresh_edge)
 }
 
+// The stone after an hour of grinding a plant with this much grit.
+pub fn Stone.worn(self, grit: Int) -> Stone {
+  require grit >= 0
+  claim result.rock == @rock and result.edge <= @edge
+  claim (result.edge < @edge) == (grit > 0 and @edge > 0)
+
+  Stone { ..self, edge: max(@edge - grit * @rock.softness, 0) }
+}
+
+test "a stone wears until it's smooth, and no further" {
+  expect Stone { rock: :sandstone, edge: 1000 }.worn(2).edge == 984
+  expect Stone { rock: :sandstone, edge: 5 }.worn(2).edge == 0
+}
+
 test "a stone's bite follows its edge" {
   expect Stone { rock: :quartz, edge: 1000 }.bite() == 8
   expect Stone { rock: :quartz, edge: 500 }.bite() == 4
