@@ -12,6 +12,9 @@ pub table Rock | room: Int | weight: Int | bite: Int | softness: Int {
   granite      | 2         | 3           | 18        | 2
 }
 
+// Good stones bite hard and last. They lie only on gravel bars.
+pub fn Rock.is_good(self) -> Bool { self is :quartz | :granite }
+
 pub data Stone { rock: Rock, edge: Edge }
 
 // The grinding that the stone does in an hour.

@@ -1,0 +1,117 @@
+// Generates a floodplain from a seed.
+import random { Rng }
+import shading
+import vectors { Vec2 }
+import ./floodplain { Floodplain, Ground, Spot, Stream, all_spots, forest_edge, height, start }
+import ./stones { Rock }
+
+const first_stream = 11
+const stream_spacing = 22
+const stream_width = 2
+
+// How far a stream strays to either side, which is too little for two to meet.
+const meander = 5
+
+// A gravel bar is this many rows north or south of the middle of the plain.
+const nearest_bar = 8
+const farthest_bar = 17
+
+pub fn generate(seed: Int) -> Floodplain {
+  var rng = random.new(seed), plain = Floodplain.new()
+  lay_ground(edit plain, edit rng)
+  clear_trail(edit plain, edit rng)
+  for number, rock in stream_rocks(edit rng) {
+    dig_stream(edit plain, edit rng, rock, first_stream + number * stream_spacing)
+  }
+
+  plain
+}
+
+// Smooth noise from 0 to 1, whose bumps are about `scale` tiles apart.
+type Field { origin: Vec2<F32>, scale: F32 }
+
+fn Field.new(edit rng: Rng, scale: F32) -> Field {
+  Field { origin: Vec2 { x: F32(rng.below(1000)), y: F32(rng.below(1000)) }, scale }
+}
+
+fn Field.at(self, x: Int, y: Int) -> F64 {
+  shading.noise(Vec2 { x: @origin.x + F32(x) / @scale, y: @origin.y + F32(y) / @scale })
+}
+
+// How far across the plain a spot is, from 0 to 1.
+fn eastness(spot: Spot) -> F64 { F64(spot.x) / F64(forest_edge) }
+
+// The plain gets drier toward the east.
+fn lay_ground(edit plain: Floodplain, edit rng: Rng) {
+  wetness = Field.new(edit rng, 7.0)
+  thorns = Field.new(edit rng, 3.0)
+  for spot in all_spots() {
+    if spot.x >= forest_edge { continue }
+    wet = wetness.at(spot.x, spot.y) - 0.2 * eastness(spot)
+    plain.tile(spot).ground = if wet > 0.8 {
+      :pool
+    } else if wet > 0.7 {
+      :mud
+    } else if wet < 0.14 {
+      :salt_pan
+    } else if thorns.at(spot.x, spot.y) > 0.8 {
+      :thicket
+    } else {
+      :meadow
+    }
+  }
+}
+
+// Makes sure of one way across. It also leads to every streambed, since it has to ford them all.
+fn clear_trail(edit plain: Floodplain, edit rng: Rng) {
+  var y = start.y
+  for x in start.x..forest_edge {
+    next_y = (y + rng.between(-1, 1)).clamp(0, height - 1)
+    for row in [y, next_y] {
+      edit tile = plain.tile(Spot { x, y: row })
+      if tile.ground is :pool { tile.ground = :mud }
+      if tile.ground is :thicket { tile.ground = :meadow }
+    }
+
+    y = next_y
+  }
+}
+
+// What lies in each stream, from west to east. The first always has sandstone to get her started,
+// and each pair after that has one stream with good stones.
+fn stream_rocks(edit rng: Rng) -> List<Rock> {
+  var good: List<Rock> = [:quartz, :granite], poor: List<Rock> = [:mudstone, :sandstone]
+  rng.shuffle(edit good)
+  rng.shuffle(edit poor)
+
+  var rocks: List<Rock> = [:sandstone]
+  for pair in 0..2 {
+    rocks.extend(if rng.chance(0.5) { [good[pair], poor[pair]] } else { [poor[pair], good[pair]] })
+  }
+
+  rocks.push(if rng.chance(0.5) { :quartz } else { :mudstone })
+  rocks
+}
+
+fn dig_stream(edit plain: Floodplain, edit rng: Rng, rock: Rock, middle: Int) {
+  bends = Field.new(edit rng, 8.0)
+  course = List.filled_by(
+    height,
+    y => middle
+      + ((bends.at(0, y) * 2.0 - 1.0) * F64(meander)).round().to_int_clamped(-meander, meander),
+  )
+  side = if rng.chance(0.5) { 1 } else { -1 }
+  bar_row = start.y + side * rng.between(nearest_bar, farthest_bar)
+
+  for y, west in course {
+    // Each row reaches to where the next begins, so that she can wade the whole length.
+    next_west = course[min(y + 1, height - 1)]
+    ground: Ground = if rock.is_good() and (y - bar_row).abs() <= 1 { :gravel } else { :stream }
+    for x in min(west, next_west)..max(west, next_west) + stream_width {
+      plain.tile(Spot { x, y }).ground = ground
+    }
+  }
+
+  bar = if rock.is_good() { Spot { x: course[bar_row], y: bar_row } } else { none }
+  plain.streams.push(Stream { rock, course, bar })
+}
