@@ -2,8 +2,11 @@
 import random { Rng }
 import shading
 import vectors { Vec2 }
-import ./floodplain { Floodplain, Ground, Spot, Stream, all_spots, forest_edge, height, start }
-import ./stones { Rock }
+import ./floodplain {
+  Direction, Floodplain, Ground, Spot, Stream, all_spots, forest_edge, height, start,
+}
+import ./plants { Plant }
+import ./stones { Rock, Stone, fresh_edge }
 
 const first_stream = 11
 const stream_spacing = 22
@@ -24,6 +27,7 @@ pub fn generate(seed: Int) -> Floodplain {
     dig_stream(edit plain, edit rng, rock, first_stream + number * stream_spacing)
   }
 
+  grow_plants(edit plain, edit rng)
   plain
 }
 
@@ -43,16 +47,16 @@ fn eastness(spot: Spot) -> F64 { F64(spot.x) / F64(forest_edge) }
 
 // The plain gets drier toward the east.
 fn lay_ground(edit plain: Floodplain, edit rng: Rng) {
-  wetness = Field.new(edit rng, 7.0)
+  wetness = Field.new(edit rng, 5.0)
   thorns = Field.new(edit rng, 3.0)
   for spot in all_spots() {
     if spot.x >= forest_edge { continue }
-    wet = wetness.at(spot.x, spot.y) - 0.2 * eastness(spot)
-    plain.tile(spot).ground = if wet > 0.8 {
+    wet = wetness.at(spot.x, spot.y) - 0.15 * eastness(spot)
+    plain.tile(spot).ground = if wet > 0.82 {
       :pool
-    } else if wet > 0.7 {
+    } else if wet > 0.72 {
       :mud
-    } else if wet < 0.14 {
+    } else if wet < 0.08 {
       :salt_pan
     } else if thorns.at(spot.x, spot.y) > 0.8 {
       :thicket
@@ -108,10 +112,62 @@ fn dig_stream(edit plain: Floodplain, edit rng: Rng, rock: Rock, middle: Int) {
     next_west = course[min(y + 1, height - 1)]
     ground: Ground = if rock.is_good() and (y - bar_row).abs() <= 1 { :gravel } else { :stream }
     for x in min(west, next_west)..max(west, next_west) + stream_width {
-      plain.tile(Spot { x, y }).ground = ground
+      edit tile = plain.tile(Spot { x, y })
+      tile.ground = ground
+      if stone_for(edit rng, rock, ground) is some(stone) { tile.stones.push(stone) }
     }
   }
 
   bar = if rock.is_good() { Spot { x: course[bar_row], y: bar_row } } else { none }
   plain.streams.push(Stream { rock, course, bar })
+}
+
+// A stream's good stones are all on its gravel bar, and the rest of its bed has only mudstone.
+fn stone_for(edit rng: Rng, rock: Rock, ground: Ground) -> Stone? {
+  claim if result is some(stone) {
+    (stone.rock is :quartz | :granite) == (ground is :gravel and rock.is_good())
+  }
+
+  if ground is :gravel { return Stone { rock, edge: rng.between(700, fresh_edge) } }
+  if not rng.chance(0.3) { return none }
+  Stone { rock: if rock.is_good() { :mudstone } else { rock }, edge: rng.between(500, fresh_edge) }
+}
+
+// Plants grow in groves, with bare stretches between them.
+fn grow_plants(edit plain: Floodplain, edit rng: Rng) {
+  groves = Field.new(edit rng, 6.0)
+  for spot in all_spots() {
+    ground = plain.tile(spot).ground
+    if ground is not :meadow | :mud { continue }
+
+    if ground is :mud or is_on_bank(plain, spot) {
+      if rng.chance(0.13) {
+        plain.tile(spot).plant = if rng.chance(0.5) { :moss } else { :horsetail }
+      }
+    } else if rng.chance(0.025 + 0.45 * max(groves.at(spot.x, spot.y) - 0.5, 0.0)) {
+      plain.tile(spot).plant = meadow_plant(edit rng, eastness(spot))
+    }
+  }
+}
+
+fn is_on_bank(plain: Floodplain, spot: Spot) -> Bool {
+  Direction.all.any(
+    direction => spot.toward(direction) is some(next)
+      and plain.tile(next).ground is :stream | :gravel
+  )
+}
+
+// How common each plant is in the meadows at the western and eastern ends. They get tougher as she
+// goes.
+const meadow_mix: List<(Plant, F64, F64)> = [
+  (:moss, 1.0, 0.0),
+  (:ginkgo, 4.0, 0.0),
+  (:fern, 4.0, 2.0),
+  (:tree_fern, 1.0, 3.0),
+  (:cycad, 0.0, 5.0),
+]
+
+fn meadow_plant(edit rng: Rng, share_east: F64) -> Plant {
+  weights = meadow_mix.map(((_, west, east)) => west + (east - west) * share_east)
+  meadow_mix[rng.weighted(weights) else panic("ferns grow everywhere")].0
 }

@@ -1,5 +1,3 @@
-import ./floodplain { Direction }
-
 // Every spot that she can walk to without entering the forest, and the forest's edge.
 fn reachable(plain: Floodplain) -> Set<Spot> {
   var seen = Set.of([start]), to_visit: List<Spot> = [start]
@@ -36,4 +34,32 @@ test "some streams have a gravel bar, well off the straight way, and some have n
   bars = streams.filter_map(stream => stream.bar)
   expect streams.size == 6 and 2 <= bars.size <= 3
   expect bars.all(bar => (bar.y - start.y).abs() >= 8)
+}
+
+test "stones lie only in streambeds, and good ones only at the bars that the map shows" {
+  plain = generate(each(0..60))
+  var good_stones = 0
+  for spot in all_spots() {
+    for stone in plain.tile(spot).stones {
+      expect plain.tile(spot).ground is :stream | :gravel
+      if stone.rock is :quartz | :granite {
+        good_stones += 1
+        expect plain.streams.any(
+          stream => stream.rock == stone.rock
+            and stream.bar is some(bar)
+            and bar.distance(spot) <= 6
+        )
+      }
+    }
+  }
+
+  expect good_stones >= 6 * plain.streams.count(stream => stream.bar is not none)
+}
+
+test "plants are tougher in the east" {
+  plain = generate(each(0..20))
+  west = all_spots().filter(spot => spot.x < 40).filter_map(spot => plain.tile(spot).plant)
+  east = all_spots().filter(spot => spot.x >= 100).filter_map(spot => plain.tile(spot).plant)
+  expect west.sum(plant => plant.toughness) / west.size
+    < east.sum(plant => plant.toughness) / east.size
 }
