@@ -1,0 +1,91 @@
+// One journey across a floodplain: what she can do, and what it costs.
+import ./floodplain { Direction, Floodplain, Ground, Spot, forest_edge, start }
+import ./gut { Gut, Meal }
+import ./plants { Plant }
+
+pub const hours_per_day = 24
+pub const days = 14
+
+// The hour at which the dry season has taken the whole plain.
+pub const deadline = days * hours_per_day
+
+pub const max_energy = 400
+const first_energy = 250
+
+// The energy that she uses in an hour. Walking also costs the weight of her stones.
+pub const resting_cost = 2
+const unladen_walking_cost = 3
+
+// The drought comes from the west, and takes this long to cover a column.
+const drought_hours_per_column = 2
+
+pub type Action = walk(Direction) | rest
+pub type Refusal = journey_is_over | off_the_plain | blocked(Ground)
+pub type Ending = crossed | starved | too_late
+
+pub type Game {
+  pub readonly plain: Floodplain,
+  pub readonly spot: Spot,
+  pub readonly stomach: Gut,
+  pub readonly energy: Int,
+  pub readonly hour: Int,
+}
+  claim 0 <= @energy <= max_energy
+  claim 0 <= @hour <= deadline
+
+pub fn Game.new(take plain: Floodplain) -> Game {
+  Game { plain, spot: start, stomach: Gut.new(), energy: first_energy, hour: 0 }
+}
+
+// Returns none while the journey goes on. A step into the forest counts even if it takes her last
+// hour or the last of her energy.
+pub fn Game.ending(self) -> Ending? {
+  if @spot.x >= forest_edge { return :crossed }
+  if @energy == 0 { return :starved }
+  if @hour == deadline { return :too_late }
+  none
+}
+
+// The energy that she uses in an hour of walking.
+pub fn Game.walking_cost(self) -> Int { unladen_walking_cost + @stomach.weight() }
+
+// How many columns the drought has taken, from the west.
+pub fn Game.dry_columns(self) -> Int {
+  max(forest_edge - (deadline - @hour).ceil_div(drought_hours_per_column), 0)
+}
+
+// The plant that's growing there. Nothing lives where the drought has come.
+pub fn Game.plant_at(self, spot: Spot) -> Plant? {
+  if spot.x < @dry_columns() { none } else { @plain.tile(spot).plant }
+}
+
+// Takes the action, or fails with a Refusal.
+pub fn Game.act(edit self, action: Action) {
+  // Something that she can't do costs her nothing, and nothing happens after the end.
+  claim if fails { identical(self, old self) }
+  claim if (old self).ending() is not none { fails }
+
+  if @ending() is not none { fail Refusal.journey_is_over }
+  match action {
+    :walk(direction) => @walk(direction)
+    :rest => @pass_hour(resting_cost)
+  }
+}
+
+fn Game.walk(edit self, direction: Direction) {
+  next = @spot.toward(direction) else fail Refusal.off_the_plain
+  ground = @plain.tile(next).ground
+  hours = ground.hours else fail Refusal.blocked(ground)
+  for _ in 0..hours {
+    if @ending() is none { @pass_hour(@walking_cost()) }
+  }
+
+  @spot = next
+}
+
+fn Game.pass_hour(edit self, cost: Int) {
+  require @hour < deadline and cost > 0
+
+  @energy = max(@energy - cost, 0)
+  @hour += 1
+}

@@ -1,0 +1,60 @@
+import ./floodplain { Tile }
+
+// A game on bare meadow, with these tiles under her and then to her east.
+fn game_on(tiles: [Tile]) -> Game {
+  var plain = Floodplain.new()
+  for offset, tile in tiles { plain.tile(Spot { ..start, x: start.x + offset }) = tile }
+  Game.new(plain)
+}
+
+const meadow = Tile { ground: :meadow }
+
+test "mud takes twice the time and the energy of meadow" {
+  var game = game_on([meadow, meadow, Tile { ground: :mud }])
+  game.act(:walk(:east))
+  expect (game.hour, game.energy) == (1, 247)
+  game.act(:walk(:east))
+  expect (game.hour, game.energy, game.spot.x) == (3, 241, start.x + 2)
+}
+
+test "she can't walk into a pool, a thicket or off the plain" {
+  ground = each(Ground.pool, Ground.thicket)
+  var game = game_on([meadow, Tile { ground }])
+  expect game.act(:walk(:east)) fails :blocked(_)
+  for _ in 0..start.x { game.act(:walk(:west)) }
+  expect game.act(:walk(:west)) fails :off_the_plain
+  expect game.hour == start.x
+}
+
+test "she starves if she never eats" {
+  var game = game_on([])
+  while game.ending() is none { game.act(:walk(:east)) }
+  expect game.ending() == :starved and game.hour == 84
+  expect game.act(:rest) fails :journey_is_over
+}
+
+test "the last step counts, even with her last hour and her last energy" {
+  var game = Game {
+    ..game_on([]),
+    spot: Spot { x: forest_edge - 1, y: 0 },
+    hour: deadline - 1,
+    energy: 1,
+  }
+
+  game.act(:walk(:east))
+  expect game.ending() == :crossed
+}
+
+test "time can run out halfway through the mud" {
+  var game = Game { ..game_on([meadow, Tile { ground: :mud }]), hour: deadline - 1 }
+  game.act(:walk(:east))
+  expect game.ending() == :too_late and game.energy == 247
+}
+
+test "the drought withers plants from the west, and reaches the forest at the deadline" {
+  game = game_on([Tile { ground: :meadow, plant: :fern }])
+  expect game.dry_columns() == 0 and game.plant_at(start) == :fern
+  expect Game { ..game, hour: 100 }.plant_at(start) is none
+  expect Game { ..game, hour: deadline - 1 }.dry_columns() == forest_edge - 1
+  expect Game { ..game, hour: deadline }.dry_columns() == forest_edge
+}
