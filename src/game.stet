@@ -2,6 +2,7 @@
 import ./floodplain { Direction, Floodplain, Ground, Spot, forest_edge, start }
 import ./gut { Gut, Meal }
 import ./plants { Plant }
+import ./stones { Stone }
 
 pub const hours_per_day = 24
 pub const days = 14
@@ -19,8 +20,29 @@ const unladen_walking_cost = 3
 // The drought comes from the west, and takes this long to cover a column.
 const drought_hours_per_column = 2
 
-pub type Action = walk(Direction) | rest
-pub type Refusal = journey_is_over | off_the_plain | blocked(Ground)
+pub type Action =
+  | walk(Direction)
+  | rest
+  | eat
+  | gulp        // the best stone at her feet
+  | cough(Int)  // the stone at this place in her gut's queue
+
+pub type Refusal =
+  | journey_is_over
+  | off_the_plain
+  | blocked(Ground)
+  | no_plant_here
+  | no_stone_here
+  | needs_room(Int)
+  | not_a_stone
+
+pub type Event =
+  | ate(Plant)
+  | gulped(Stone)
+  | coughed(Stone)
+  | digested(Meal, wasted: Int)  // `wasted` is the energy that she had no room to store
+  | wore_smooth
+
 pub type Ending = crossed | starved | too_late
 
 pub type Game {
@@ -29,6 +51,7 @@ pub type Game {
   pub readonly stomach: Gut,
   pub readonly energy: Int,
   pub readonly hour: Int,
+  pub readonly history: List<Event> = [],
 }
   claim 0 <= @energy <= max_energy
   claim 0 <= @hour <= deadline
@@ -59,6 +82,15 @@ pub fn Game.plant_at(self, spot: Spot) -> Plant? {
   if spot.x < @dry_columns() { none } else { @plain.tile(spot).plant }
 }
 
+// Where in the tile's pile the stone is that she would swallow there.
+fn Game.find_best_stone(self, spot: Spot) -> Int? {
+  @plain.tile(spot).stones.find_max_by(stone => stone.bite())
+}
+
+pub fn Game.best_stone_at(self, spot: Spot) -> Stone? {
+  @plain.tile(spot).stones[try @find_best_stone(spot)]
+}
+
 // Takes the action, or fails with a Refusal.
 pub fn Game.act(edit self, action: Action) {
   // Something that she can't do costs her nothing, and nothing happens after the end.
@@ -67,9 +99,14 @@ pub fn Game.act(edit self, action: Action) {
 
   if @ending() is not none { fail Refusal.journey_is_over }
   match action {
-    :walk(direction) => @walk(direction)
-    :rest => @pass_hour(resting_cost)
+    :walk(direction) => return @walk(direction)
+    :rest => {}
+    :eat => @eat()
+    :gulp => @gulp()
+    :cough(at) => @cough(at)
   }
+
+  @pass_hour(resting_cost)
 }
 
 fn Game.walk(edit self, direction: Direction) {
@@ -83,9 +120,40 @@ fn Game.walk(edit self, direction: Direction) {
   @spot = next
 }
 
+fn Game.eat(edit self) {
+  plant = @plant_at(@spot) else fail Refusal.no_plant_here
+  if not @stomach.swallow_plant(plant) { fail Refusal.needs_room(plant.room) }
+  @plain.tile(@spot).plant = none
+  @history.push(:ate(plant))
+}
+
+fn Game.gulp(edit self) {
+  at = @find_best_stone(@spot) else fail Refusal.no_stone_here
+  stone = @plain.tile(@spot).stones[at]
+  if not @stomach.swallow_stone(stone) { fail Refusal.needs_room(stone.rock.room) }
+  _ = @plain.tile(@spot).stones.remove(at)
+  @history.push(:gulped(stone))
+}
+
+// The stone lands at her feet, as worn as it was.
+fn Game.cough(edit self, at: Int) {
+  stone = @stomach.cough_up(at) else fail Refusal.not_a_stone
+  @plain.tile(@spot).stones.push(stone)
+  @history.push(:coughed(stone))
+}
+
+// A meal that leaves in this hour helps to pay for it.
 fn Game.pass_hour(edit self, cost: Int) {
   require @hour < deadline and cost > 0
 
-  @energy = max(@energy - cost, 0)
+  smooth_before = @smooth_stones()
+  meal = @stomach.churn()
+  balance = @energy - cost + (meal.map(done => done.energy()) else 0)
+  @energy = balance.clamp(0, max_energy)
   @hour += 1
+
+  if meal is some(done) { @history.push(:digested(done, max(balance - max_energy, 0))) }
+  if @smooth_stones() > smooth_before { @history.push(:wore_smooth) }
 }
+
+fn Game.smooth_stones(self) -> Int { @stomach.stones().count(stone => stone.edge == 0) }

@@ -58,3 +58,47 @@ test "the drought withers plants from the west, and reaches the forest at the de
   expect Game { ..game, hour: deadline - 1 }.dry_columns() == forest_edge - 1
   expect Game { ..game, hour: deadline }.dry_columns() == forest_edge
 }
+
+const quartz = Stone { rock: :quartz, edge: 1000 }
+const granite = Stone { rock: :granite, edge: 1000 }
+
+test "a fern that's eaten with good stones feeds her six hours later" {
+  var game = game_on([Tile { ground: :gravel, plant: :fern, stones: [granite] }])
+  game.act(:gulp)
+  game.act(:eat)
+  expect game.act(:eat) fails :no_plant_here
+  expect game.act(:gulp) fails :no_stone_here
+  for _ in 0..4 { game.act(:rest) }
+  expect game.energy == 250 - 6 * 2
+  game.act(:rest)
+  expect game.energy == 250 - 7 * 2 + 60
+}
+
+test "she swallows the best stone of a pile, and its weight makes walking dearer" {
+  var game = game_on([Tile { ground: :gravel, stones: [quartz, granite, quartz] }])
+  game.act(:gulp)
+  expect game.stomach.stones() == [granite] and game.plain.tile(start).stones == [quartz, quartz]
+  game.act(:walk(:east))
+  expect game.energy == 250 - 2 - 6
+}
+
+test "a plant that doesn't fit stays where it grew" {
+  var game = game_on([Tile { ground: :gravel, plant: :cycad, stones: List.filled(5, granite) }])
+  for _ in 0..5 { game.act(:gulp) }
+  expect game.act(:eat) fails :needs_room(3)
+  game.act(:cough(0))
+  game.act(:eat)
+  expect game.act(:cough(4)) fails :not_a_stone
+}
+
+test "energy that she can't store is reported as wasted" {
+  var game = Game { ..game_on([Tile { ground: :mud, plant: :moss }]), energy: max_energy }
+  for action in [Action.eat, :rest, :rest] { game.act(action) }
+  expect game.energy == max_energy and game.history.last() is some(:digested(_, 6))
+}
+
+test "she notices when a stone wears smooth" {
+  var game = game_on([Tile { ground: :mud, plant: :fern, stones: [Stone { ..quartz, edge: 10 }] }])
+  for action in [Action.gulp, :eat, :rest, :rest] { game.act(action) }
+  expect game.history.count(event => event is :wore_smooth) == 1
+}
