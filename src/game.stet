@@ -10,12 +10,12 @@ pub const days = 14
 // The hour at which the dry season has taken the whole plain.
 pub const deadline = days * hours_per_day
 
-pub const max_energy = 400
-const first_energy = 250
+pub const max_energy = 600
+const first_energy = 400
 
 // The energy that she uses in an hour. Walking also costs the weight of her stones.
-pub const resting_cost = 2
-const unladen_walking_cost = 3
+pub const resting_cost = 3
+const unladen_walking_cost = 5
 
 // The drought comes from the west, and takes this long to cover a column.
 const drought_hours_per_column = 2

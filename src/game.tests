@@ -12,9 +12,9 @@ const meadow = Tile { ground: :meadow }
 test "mud takes twice the time and the energy of meadow" {
   var game = game_on([meadow, meadow, Tile { ground: :mud }])
   game.act(:walk(:east))
-  expect (game.hour, game.energy) == (1, 247)
+  expect (game.hour, game.energy) == (1, 395)
   game.act(:walk(:east))
-  expect (game.hour, game.energy, game.spot.x) == (3, 241, start.x + 2)
+  expect (game.hour, game.energy, game.spot.x) == (3, 385, start.x + 2)
 }
 
 test "she can't walk into a pool, a thicket or off the plain" {
@@ -29,7 +29,7 @@ test "she can't walk into a pool, a thicket or off the plain" {
 test "she starves if she never eats" {
   var game = game_on([])
   while game.ending() is none { game.act(:walk(:east)) }
-  expect game.ending() == :starved and game.hour == 84
+  expect game.ending() == :starved and game.hour == 80
   expect game.act(:rest) fails :journey_is_over
 }
 
@@ -48,7 +48,7 @@ test "the last step counts, even with her last hour and her last energy" {
 test "time can run out halfway through the mud" {
   var game = Game { ..game_on([meadow, Tile { ground: :mud }]), hour: deadline - 1 }
   game.act(:walk(:east))
-  expect game.ending() == :too_late and game.energy == 247
+  expect game.ending() == :too_late and game.energy == 395
 }
 
 test "the drought withers plants from the west, and reaches the forest at the deadline" {
@@ -69,9 +69,9 @@ test "a fern that's eaten with good stones feeds her six hours later" {
   expect game.act(:eat) fails :no_plant_here
   expect game.act(:gulp) fails :no_stone_here
   for _ in 0..4 { game.act(:rest) }
-  expect game.energy == 250 - 6 * 2
+  expect game.energy == 400 - 6 * 3
   game.act(:rest)
-  expect game.energy == 250 - 7 * 2 + 60
+  expect game.energy == 400 - 7 * 3 + 120
 }
 
 test "she swallows the best stone of a pile, and its weight makes walking dearer" {
@@ -79,7 +79,7 @@ test "she swallows the best stone of a pile, and its weight makes walking dearer
   game.act(:gulp)
   expect game.stomach.stones() == [granite] and game.plain.tile(start).stones == [quartz, quartz]
   game.act(:walk(:east))
-  expect game.energy == 250 - 2 - 6
+  expect game.energy == 400 - 3 - 8
 }
 
 test "a plant that doesn't fit stays where it grew" {

@@ -42,8 +42,8 @@ fn digest(edit gut: Gut, hours: Int) -> List<(Plant, Int)> {
 test "quick food waits behind slow food" {
   var gut = gut_of([], [:fern, :moss])
   expect digest(edit gut, 5) == []
-  expect digest(edit gut, 1) == [(:fern, 7)]
-  expect digest(edit gut, 3) == [(:moss, 12)]
+  expect digest(edit gut, 1) == [(:fern, 15)]
+  expect digest(edit gut, 3) == [(:moss, 15)]
   expect gut.free_room() == capacity
 }
 
@@ -53,14 +53,14 @@ test "a stone that's swallowed halfway through a meal counts for the other half"
   expect gut.swallow_stone(quartz)
 
   // Three hours of 2 and three of 10 make 36 of the 96 that a fern needs.
-  expect digest(edit gut, 3) == [(:fern, 22)]
+  expect digest(edit gut, 3) == [(:fern, 45)]
 }
 
 test "a stone that's coughed up halfway leaves its work behind" {
   var gut = gut_of([quartz], [:fern])
   _ = digest(edit gut, 3)
   expect gut.cough_up(0) == Stone { rock: :quartz, edge: 982 }
-  expect digest(edit gut, 3) == [(:fern, 22)]
+  expect digest(edit gut, 3) == [(:fern, 45)]
 }
 
 test "stones don't wear on moss or in an empty gut" {

@@ -144,7 +144,7 @@ fn grow_plants(edit plain: Floodplain, edit rng: Rng) {
       if rng.chance(0.13) {
         plain.tile(spot).plant = if rng.chance(0.5) { :moss } else { :horsetail }
       }
-    } else if rng.chance(0.025 + 0.45 * max(groves.at(spot.x, spot.y) - 0.5, 0.0)) {
+    } else if rng.chance(0.04 + 0.45 * max(groves.at(spot.x, spot.y) - 0.5, 0.0)) {
       plain.tile(spot).plant = meadow_plant(edit rng, eastness(spot))
     }
   }
