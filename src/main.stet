@@ -6,19 +6,29 @@ import io
 import screen_io { ScreenIo }
 import terminal
 import extra/term_ui as ui
+import ./app { App }
 import ./view
 
 // Leads a young dinosaur across a floodplain before the dry season.
-data Options is cli.Cli {}
+data Options {
+  seed: u32?,  // the number of the floodplain to cross, or else a random one
+}
+
+Options is cli.Cli { seed as "FLOODPLAIN" }
+
+// A random floodplain's number is below this, so that it's easy to pass on.
+const random_seeds = 100_000
 
 // How long the program has to finish after a signal such as SIGTERM.
 const time_to_stop = 5s
 
 // Takes over the terminal, runs the view until it ends, and then puts the terminal back.
-fn run_on_screen() -> ui.Ending {
-  var state = ()
+fn run_on_screen(edit state: App) -> ui.Ending {
+  options = ui.Options { uses_mouse: false, uses_alt: false }
   (ending, received) = terminal.full_screen(time_to_stop, screen => with ScreenIo = screen.io() {
-    ui.run(edit state, (edit _draft, edit provider) => with ui.View = edit provider { view.show() })
+    ui.run(edit state, options, (edit draft, edit provider) => with ui.View = edit provider {
+      view.show(edit draft)
+    })
   })
 
   // If a signal stopped the program, it exits by that signal once main has returned.
@@ -27,8 +37,9 @@ fn run_on_screen() -> ui.Ending {
 }
 
 fn main() -> u8 {
-  _ = cli.read<Options>("stones-for-supper") catch e { return cli.report(e) }
-  ending = run_on_screen() catch e {
+  options = cli.read<Options>("stones-for-supper") catch e { return cli.report(e) }
+  var state = App.new(if options.seed is some(seed) { seed } else { Random.below(random_seeds) })
+  ending = run_on_screen(edit state) catch e {
     return io.report(1, "stones-for-supper: can't use the terminal: {e}")
   }
 

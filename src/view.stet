@@ -1,8 +1,46 @@
-// What the screen shows, and what each key does.
+// Lays out the screen, and passes keys to the App.
 import extra/term_ui as ui
+import extra/tui { Run }
+import ./app { App }
+import ./floodplain { forest_edge }
+import ./game { Game, days, deadline, hours_per_day, max_energy }
+import ./looks { faint, plain, strong }
+import ./map_view
 
-pub fn show() {
-  ui.panel("Stones for Supper", height: :fill, () => ui.label("The dry season is coming."))
-  if ui.is_pressed(:char('q'), help: "quit") { ui.quit() }
-  ui.key_help()
+// This runs again after every key, so it changes the state only inside the handler.
+pub fn show(edit state: App) {
+  ui.intercept_keys(event => {
+    :key(key, :plain) = event else return false
+    state.press(key)
+    if state.has_quit { ui.quit() }
+    true
+  })
+
+  ui.styled_text(status(state.journey), wraps: false)
+  ui.canvas((edit frame) => map_view.draw(edit frame, state))
+  ui.styled_text(key_line([("arrows", "walk"), ("space", "rest"), ("q", "quit")]), wraps: false)
+}
+
+fn status(journey: Game) -> List<Run> {
+  day = min(journey.hour / hours_per_day + 1, days)
+  color = if journey.energy < 100 {
+    looks.red
+  } else if journey.energy < 200 {
+    looks.yellow
+  } else {
+    looks.green
+  }
+
+  [strong(" Day {day}/{days}"), plain("   Energy ")]
+    + looks.gauge(journey.energy, max_energy, 15, color)
+    + [
+      strong(" {journey.energy}".pad_end(7)),
+      plain("{(forest_edge - journey.spot.x).with_noun("step", "steps")} to go"),
+      faint(" · "),
+      plain("{(deadline - journey.hour).with_noun("hour", "hours")} left"),
+    ]
+}
+
+fn key_line(keys: [(Str, Str)]) -> List<Run> {
+  keys.flat_map(((key, meaning)) => [strong(" {key}"), faint(" {meaning} ")])
 }

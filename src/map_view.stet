@@ -1,0 +1,58 @@
+// Draws the land around her.
+import extra/tui { Color, Frame, Run, Style }
+import ./app { App }
+import ./floodplain { Spot, height, spot_at, width }
+import ./forecast
+import ./game { Game }
+import ./looks
+import ./plants { Plant }
+
+// Shows as much as fits. She's left of the middle, since most of what matters lies ahead.
+pub fn draw(edit frame: Frame, state: App) {
+  journey = state.journey
+  columns = frame.columns / 2
+  west = window_start(journey.spot.x - columns / 3, columns, width)
+  north = window_start(journey.spot.y - frame.rows / 2, frame.rows, height)
+  colors = Plant.all.map(plant => plant_color(journey, plant))
+
+  for row in 0..frame.rows {
+    for column in 0..columns {
+      spot = spot_at(west + column, north + row) else continue
+      var look = tile_look(journey, spot, colors)
+      if spot == journey.spot {
+        look = Run { text: if state.faces_west { "@~" } else { "~@" }, style: looks.her_style }
+      }
+
+      frame.put(2 * column, row, look.text, look.style)
+    }
+  }
+}
+
+// Keeps a window of this size from sliding past either end of the plain.
+fn window_start(wanted: Int, size: Int, total: Int) -> Int { max(min(wanted, total - size), 0) }
+
+// A plant's color says how well she could digest it, so the land reddens as her stones wear.
+fn plant_color(journey: Game, plant: Plant) -> Color {
+  due = forecast.of_plant(journey.stomach, plant) else return looks.red
+  looks.verdict_color(forecast.verdict(due.meal))
+}
+
+fn tile_look(journey: Game, spot: Spot, plant_colors: [Color]) -> Run {
+  ground = looks.ground_look(journey.plain.tile(spot).ground)
+  is_dry = spot.x < journey.dry_columns()
+  background = if is_dry { looks.parched } else { ground.background }
+
+  if journey.plant_at(spot) is some(plant) {
+    style = Style { color: plant_colors[Int(plant)], background, bold: true }
+    return Run { text: looks.plant_symbol(plant), style }
+  }
+
+  if journey.best_stone_at(spot) is some(stone) {
+    style = Style { color: looks.rock_color(stone.rock), background }
+    return Run { text: looks.rock_symbol(stone.rock), style }
+  }
+
+  scatter = (spot.x * spot.x * 7 + spot.y * spot.y * 13 + spot.x * spot.y * 5) % 31
+  style = Style { color: if is_dry { looks.dust } else { ground.color }, background }
+  Run { text: ground.marks[scatter % 4], style }
+}
