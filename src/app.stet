@@ -1,17 +1,28 @@
 // The game as the player meets it: what each key does, and what has been said so far.
-import extra/tui { Key }
-import ./floodplain { Direction }
+import extra/tui { Key, Run }
+import ./floodplain { Direction, Floodplain }
 import ./game { Action, Game }
 import ./landscape
+import ./stones { Stone }
+import ./words
+
+pub const news_lines = 2
+
+pub type Mode =
+  | roaming
+  | choosing_stone(Int)  // to cough up, by its place in the queue
 
 pub type App {
   pub readonly seed: Int,
   pub readonly journey: Game,
+  pub readonly mode: Mode = :roaming,
+  pub readonly news: List<Run> = [],
   pub readonly faces_west: Bool = false,
   pub readonly has_quit: Bool = false,
 }
 
-pub fn App.new(seed: Int) -> App { App { seed, journey: Game.new(landscape.generate(seed)) } }
+pub fn App.new(seed: Int) -> App { App.on(landscape.generate(seed), seed) }
+pub fn App.on(take plain: Floodplain, seed: Int) -> App { App { seed, journey: Game.new(plain) } }
 
 fn direction_for(key: Key) -> Direction? {
   match key {
@@ -24,18 +35,66 @@ fn direction_for(key: Key) -> Direction? {
 }
 
 pub fn App.press(edit self, key: Key) {
+  match @mode {
+    :roaming => @press_roaming(key)
+    :choosing_stone(at) => @press_choosing(key, at)
+  }
+}
+
+fn App.press_roaming(edit self, key: Key) {
   if direction_for(key) is some(direction) {
     if direction.dx != 0 { @faces_west = direction is :west }
     return @act(:walk(direction))
   }
 
   match key {
+    :char('e') => @act(:eat)
+    :char('g') => @act(:gulp)
+    :char('c') => @offer_stones()
     :char(' ') => @act(:rest)
     :char('q') => @has_quit = true
     else => {}
   }
 }
 
+// The places of the stones in her gut's queue, each with its stone.
+fn App.stone_places(self) -> List<(Int, Stone)> {
+  var places = List<(Int, Stone)>()
+  for at, item in @journey.stomach.queue {
+    if item is :stone(stone) { places.push((at, stone)) }
+  }
+
+  places
+}
+
+// Starts on the stone that does the least for its weight.
+fn App.offer_stones(edit self) {
+  match @stone_places().min_by(((_, stone)) => F64(stone.bite()) / F64(stone.rock.weight)) {
+    some((at, _)) => @mode = :choosing_stone(at)
+    none => @say([words.for_refusal(:not_a_stone)])
+  }
+}
+
+fn App.press_choosing(edit self, key: Key, at: Int) {
+  if direction_for(key) is some(direction) {
+    places = @stone_places().map(place => place.0)
+    current = places.find(at) else panic("the choice is always a stone")
+    @mode = :choosing_stone(places[(current + direction.dy).floor_mod(places.size)])
+    return
+  }
+
+  @mode = :roaming
+  if key is :char('c') | :enter { @act(:cough(at)) }
+}
+
 fn App.act(edit self, action: Action) {
-  @journey.act(action) catch _ {}
+  known = @journey.history.size
+  @journey.act(action) catch refusal { return @say([words.for_refusal(refusal)]) }
+  @say(@journey.history[known..].map(words.for_event))
+}
+
+// Earlier lines fade, and stay for as long as there's room.
+fn App.say(edit self, lines: [Run]) {
+  for edit line in @news { line.style.dim = true }
+  @news = (@news + lines).last_items(news_lines)
 }

@@ -1,9 +1,10 @@
 // Lays out the screen, and passes keys to the App.
 import extra/term_ui as ui
 import extra/tui { Run }
-import ./app { App }
+import ./app { App, Mode, news_lines }
 import ./floodplain { forest_edge }
 import ./game { Game, days, deadline, hours_per_day, max_energy }
+import ./gut_view
 import ./looks { faint, plain, strong }
 import ./map_view
 
@@ -17,8 +18,16 @@ pub fn show(edit state: App) {
   })
 
   ui.styled_text(status(state.journey), wraps: false)
-  ui.canvas((edit frame) => map_view.draw(edit frame, state))
-  ui.styled_text(key_line([("arrows", "walk"), ("space", "rest"), ("q", "quit")]), wraps: false)
+  ui.row(height: :fill, () => {
+    ui.canvas((edit frame) => map_view.draw(edit frame, state))
+    gut_view.show(state.journey, if state.mode is :choosing_stone(at) { at } else { none })
+  })
+
+  ui.column(height: :fixed(news_lines), padding: (1, 0), () => {
+    for line in state.news { ui.styled_text([line], wraps: false) }
+  })
+
+  ui.styled_text(key_line(state.mode), wraps: false)
 }
 
 fn status(journey: Game) -> List<Run> {
@@ -41,6 +50,18 @@ fn status(journey: Game) -> List<Run> {
     ]
 }
 
-fn key_line(keys: [(Str, Str)]) -> List<Run> {
+fn key_line(mode: Mode) -> List<Run> {
+  keys: List<(Str, Str)> = match mode {
+    :roaming => [
+      ("←↑↓→", "walk"),
+      ("e", "eat"),
+      ("g", "gulp"),
+      ("c", "cough"),
+      ("space", "rest"),
+      ("q", "quit"),
+    ]
+    :choosing_stone(_) => [("↑↓", "choose a stone"), ("c", "cough it up"), ("esc", "keep them all")]
+  }
+
   keys.flat_map(((key, meaning)) => [strong(" {key}"), faint(" {meaning} ")])
 }

@@ -1,4 +1,6 @@
 // A Session runs the view with no terminal.
+import ./floodplain { Floodplain, Spot, Tile, start }
+import ./stones { Stone }
 
 const right = "\x1b[C"
 
@@ -8,9 +10,19 @@ fn screen_of(edit state: App, keys: Str, size: (Int, Int) = (80, 24)) -> Text {
   session.render((edit provider) => with ui.View = edit provider { show(edit state) }).text()
 }
 
-// The text on the screen after these keys are typed on floodplain 1.
+// She stands on a fern and two stones, with a cycad and then a pool to her east.
+fn picnic() -> App {
+  var land = Floodplain.new()
+  pile: List<Stone> = [Stone { rock: :granite, edge: 1000 }, Stone { rock: :mudstone, edge: 300 }]
+  land.tile(start) = Tile { ground: :gravel, plant: :fern, stones: pile }
+  land.tile(Spot { ..start, x: start.x + 1 }).plant = :cycad
+  land.tile(Spot { ..start, x: start.x + 2 }).ground = :pool
+  App.on(land, 1)
+}
+
+// The text on the screen after these keys are typed at the picnic.
 fn screen_after(keys: Str) -> Text {
-  var state = App.new(1)
+  var state = picnic()
   screen_of(edit state, keys)
 }
 
@@ -23,6 +35,37 @@ test "the screen shows her, the clock and the way to go" {
 test "arrows and letters walk, and she faces the way that she last went" {
   expect screen_after(each(right, "d", "l")).contains("133 steps to go · 335 hours left")
   expect screen_after("da").contains("@~")
+}
+
+test "the gut lists what she swallowed in order, with what each meal will yield" {
+  screen = screen_after("geg")
+  expect screen.contains("Gut 5/12") and screen.contains("Grind 21   Walking -9/hour")
+  rows = ["granite   ██████ grind 18", "fern      +120 in 4h", "mudstone  ██░░░░ grind 1"]
+  places = rows.filter_map(row => screen.find_bytes(row))
+  expect places.size == 3 and places.is_sorted()
+}
+
+test "a meal is announced with its grinding and its energy" {
+  expect screen_after("e     ").contains("The fern is barely ground: +15 energy.")
+  expect screen_after("ge     ").contains("The fern is fully ground: +120 energy.")
+}
+
+test "c offers the poorest stone, and another can be chosen" {
+  expect screen_after("ggc").contains(">o  mudstone")
+  expect screen_after("ggcc").contains("She coughs up the dull mudstone.")
+  expect screen_after("ggcj\r").contains("She coughs up the rough granite.")
+}
+
+test "backing out of a cough takes no time and no stone" {
+  screen = screen_after("ggc\x1b")
+  expect screen.contains("Gut 3/12") and screen.contains("334 hours left")
+}
+
+test "she says why she can't do something" {
+  expect screen_after("dd").contains("She can't get through the deep pool.")
+  expect screen_after("ee").contains("There's nothing to eat here.")
+  expect screen_after("dg").contains("There's no stone here.")
+  expect screen_after("c").contains("She has no stone to cough up.")
 }
 
 test "a screen of any size can be drawn" (columns: u8, rows: u8) {

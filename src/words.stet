@@ -1,0 +1,44 @@
+// The game's events and refusals, in the player's words.
+import extra/tui { Run }
+import ./forecast
+import ./game { Event, Refusal }
+import ./looks { colored, plain }
+import ./stones { Edge, Stone }
+
+table edge_word(edge: Edge) -> Str {
+  0         => "smooth"
+  1..=349   => "dull"
+  350..=699 => "worn"
+  else      => "rough"
+}
+
+pub fn stone_name(stone: Stone) -> Text { "{edge_word(stone.edge)} {stone.rock.name}" }
+
+pub fn for_event(event: Event) -> Run {
+  match event {
+    :ate(plant) => plain("She eats the {plant.title}.")
+    :gulped(stone) => plain("She gulps down the {stone_name(stone)}.")
+    :coughed(stone) => plain("She coughs up the {stone_name(stone)}.")
+    :wore_smooth => colored("A stone has worn smooth. It's only dead weight now.", looks.orange)
+    :digested(meal, wasted) => {
+      verdict = forecast.verdict(meal)
+      waste = if wasted > 0 { " She's too full for {wasted} of it." } else { "" }
+      colored(
+        "The {meal.plant.title} is {verdict.name} ground: +{meal.energy()} energy.{waste}",
+        looks.verdict_color(verdict),
+      )
+    }
+  }
+}
+
+pub fn for_refusal(refusal: Refusal) -> Run {
+  plain(match refusal {
+    :journey_is_over => "Her journey is over."
+    :off_the_plain => "The floodplain ends here. The forest is to the east."
+    :blocked(ground) => "She can't get through the {ground.title}."
+    :no_plant_here => "There's nothing to eat here. Walk onto a plant first."
+    :no_stone_here => "There's no stone here. Look in the streambeds."
+    :needs_room(room) => "That needs {room} room. Wait for food to pass, or cough up a stone."
+    :not_a_stone => "She has no stone to cough up."
+  })
+}
