@@ -1,7 +1,8 @@
 // The game as the player meets it: what each key does, and what has been said so far.
 import extra/tui { Key, Run }
-import ./floodplain { Direction, Floodplain }
+import ./floodplain { Direction, Floodplain, Spot }
 import ./game { Action, Game }
+import ./inspect
 import ./landscape
 import ./stones { Stone }
 import ./words
@@ -10,6 +11,7 @@ pub const news_lines = 2
 
 pub type Mode =
   | roaming
+  | inspecting(Spot)
   | choosing_stone(Int)  // to cough up, by its place in the queue
 
 pub type App {
@@ -24,6 +26,11 @@ pub type App {
 pub fn App.new(seed: Int) -> App { App.on(landscape.generate(seed), seed) }
 pub fn App.on(take plain: Floodplain, seed: Int) -> App { App { seed, journey: Game.new(plain) } }
 
+// The spot that the map keeps in view, and that's described below it.
+pub fn App.focus(self) -> Spot {
+  if @mode is :inspecting(spot) { spot } else { @journey.spot }
+}
+
 fn direction_for(key: Key) -> Direction? {
   match key {
     :up | :char('w' | 'k') => :north
@@ -37,6 +44,7 @@ fn direction_for(key: Key) -> Direction? {
 pub fn App.press(edit self, key: Key) {
   match @mode {
     :roaming => @press_roaming(key)
+    :inspecting(spot) => @press_inspecting(key, spot)
     :choosing_stone(at) => @press_choosing(key, at)
   }
 }
@@ -51,10 +59,28 @@ fn App.press_roaming(edit self, key: Key) {
     :char('e') => @act(:eat)
     :char('g') => @act(:gulp)
     :char('c') => @offer_stones()
+    :char('i') | :tab => @inspect_after(@journey.spot)
     :char(' ') => @act(:rest)
     :char('q') => @has_quit = true
     else => {}
   }
+}
+
+fn App.press_inspecting(edit self, key: Key, spot: Spot) {
+  if direction_for(key) is some(direction) {
+    @mode = :inspecting(spot.toward(direction) else spot)
+  } else if key is :char('i') | :tab {
+    @inspect_after(spot)
+  } else {
+    @mode = :roaming
+  }
+}
+
+// Moves on to the next nearest plant or stone, and starts again after the farthest.
+fn App.inspect_after(edit self, spot: Spot) {
+  sights = inspect.sights(@journey)
+  next = if sights.find(spot) is some(at) { (at + 1) % sights.size } else { 0 }
+  @mode = :inspecting(sights.get(next) else spot)
 }
 
 // The places of the stones in her gut's queue, each with its stone.

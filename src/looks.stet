@@ -14,6 +14,7 @@ pub const dust = Color.rgb(190, 145, 70)
 pub const parched = Color.rgb(96, 70, 30)
 
 pub const her_style = Style { color: :rgb(255, 245, 210), bold: true, reverse: true }
+pub const cursor_style = Style { color: :rgb(255, 130, 255), reverse: true, underline: true }
 
 // `marks` are drawn in turn from tile to tile, to give the ground a texture.
 pub data GroundLook { background: Color, color: Color, marks: [Str; 4] }

@@ -7,12 +7,12 @@ import ./game { Game }
 import ./looks
 import ./plants { Plant }
 
-// Shows as much as fits. She's left of the middle, since most of what matters lies ahead.
+// Shows as much as fits. The focus is left of the middle, since most of what matters lies ahead.
 pub fn draw(edit frame: Frame, state: App) {
   journey = state.journey
   columns = frame.columns / 2
-  west = window_start(journey.spot.x - columns / 3, columns, width)
-  north = window_start(journey.spot.y - frame.rows / 2, frame.rows, height)
+  west = window_start(state.focus().x - columns / 3, columns, width)
+  north = window_start(state.focus().y - frame.rows / 2, frame.rows, height)
   colors = Plant.all.map(plant => plant_color(journey, plant))
 
   for row in 0..frame.rows {
@@ -23,6 +23,7 @@ pub fn draw(edit frame: Frame, state: App) {
         look = Run { text: if state.faces_west { "@~" } else { "~@" }, style: looks.her_style }
       }
 
+      if state.mode == :inspecting(spot) { look.style = looks.cursor_style }
       frame.put(2 * column, row, look.text, look.style)
     }
   }

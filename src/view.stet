@@ -5,6 +5,7 @@ import ./app { App, Mode, news_lines }
 import ./floodplain { forest_edge }
 import ./game { Game, days, deadline, hours_per_day, max_energy }
 import ./gut_view
+import ./inspect
 import ./looks { faint, plain, strong }
 import ./map_view
 
@@ -21,6 +22,12 @@ pub fn show(edit state: App) {
   ui.row(height: :fill, () => {
     ui.canvas((edit frame) => map_view.draw(edit frame, state))
     gut_view.show(state.journey, if state.mode is :choosing_stone(at) { at } else { none })
+  })
+
+  report = inspect.report(state.journey, state.focus())
+  ui.panel(report.title, height: :fixed(4), padding: (1, 0), () => {
+    ui.styled_text([report.finding], wraps: false)
+    ui.styled_text([report.detail], wraps: false)
   })
 
   ui.column(height: :fixed(news_lines), padding: (1, 0), () => {
@@ -57,9 +64,11 @@ fn key_line(mode: Mode) -> List<Run> {
       ("e", "eat"),
       ("g", "gulp"),
       ("c", "cough"),
+      ("i", "inspect"),
       ("space", "rest"),
       ("q", "quit"),
     ]
+    :inspecting(_) => [("i", "next plant or stone"), ("←↑↓→", "look around"), ("esc", "back")]
     :choosing_stone(_) => [("↑↓", "choose a stone"), ("c", "cough it up"), ("esc", "keep them all")]
   }
 

@@ -68,6 +68,26 @@ test "she says why she can't do something" {
   expect screen_after("c").contains("She has no stone to cough up.")
 }
 
+test "the plant at her feet is judged by her present stones" {
+  expect screen_after("").contains("fern and rough granite, at her feet")
+  expect screen_after("").contains("Far too tough for her: 15 of its 120 energy, in 6 hours.")
+  expect screen_after("g").contains("She can handle it: 120 of its 120 energy, in 6 hours.")
+}
+
+test "what inspecting says about a plant is what she gets" {
+  screen = screen_after("gi")
+  expect screen.contains("cycad, 1 east") and screen.contains("335 hours left")
+  expect screen.contains("Too tough for her stones: 166 of its 300 energy, in 10 hours.")
+  expect screen_after("gde{" ".repeat(9)}").contains("The cycad is poorly ground: +166 energy.")
+}
+
+test "inspecting goes around the nearest things, or anywhere with the arrows" {
+  expect screen_after("ii").contains("fern and rough granite, at her feet")
+  expect screen_after("id").contains("deep pool, 2 east")
+  expect screen_after("iwaaaaaaa").contains("meadow, 2 west, 1 north")
+  expect screen_after("ei\x1b").contains("Adds 18 to her grind, and 3 to the cost")
+}
+
 test "a screen of any size can be drawn" (columns: u8, rows: u8) {
   var state = App.new(1)
   expect screen_of(edit state, "", (Int(columns), Int(rows))).lines().size <= max(rows, 1)

@@ -1,5 +1,6 @@
 // The game's events and refusals, in the player's words.
 import extra/tui { Run }
+import ./floodplain { Spot }
 import ./forecast
 import ./game { Event, Refusal }
 import ./looks { colored, plain }
@@ -41,4 +42,18 @@ pub fn for_refusal(refusal: Refusal) -> Run {
     :needs_room(room) => "That needs {room} room. Wait for food to pass, or cough up a stone."
     :not_a_stone => "She has no stone to cough up."
   })
+}
+
+// Where one spot is from another, as in "4 east, 2 north".
+pub fn bearing(from: Spot, to: Spot) -> Text {
+  var parts = List<Text>()
+  if to.x != from.x {
+    parts.push("{(to.x - from.x).abs()} {if to.x > from.x { "east" } else { "west" }}")
+  }
+
+  if to.y != from.y {
+    parts.push("{(to.y - from.y).abs()} {if to.y > from.y { "south" } else { "north" }}")
+  }
+
+  if parts.is_empty() { "here" } else { parts.join(", ") }
 }
