@@ -11,6 +11,7 @@ pub const news_lines = 2
 
 pub type Mode =
   | roaming
+  | overview
   | inspecting(Spot)
   | choosing_stone(Int)  // to cough up, by its place in the queue
 
@@ -44,6 +45,7 @@ fn direction_for(key: Key) -> Direction? {
 pub fn App.press(edit self, key: Key) {
   match @mode {
     :roaming => @press_roaming(key)
+    :overview => @mode = :roaming
     :inspecting(spot) => @press_inspecting(key, spot)
     :choosing_stone(at) => @press_choosing(key, at)
   }
@@ -60,6 +62,7 @@ fn App.press_roaming(edit self, key: Key) {
     :char('g') => @act(:gulp)
     :char('c') => @offer_stones()
     :char('i') | :tab => @inspect_after(@journey.spot)
+    :char('m') => @mode = :overview
     :char(' ') => @act(:rest)
     :char('q') => @has_quit = true
     else => {}

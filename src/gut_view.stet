@@ -15,7 +15,7 @@ pub fn show(journey: Game, chosen: Int?) {
   ui.panel("Gut {capacity - stomach.free_room()}/{capacity}", width: :fixed(panel_width), () => {
     ui.styled_text(
       [
-        plain("Grind "),
+        plain(" Grind "),
         strong("{stomach.grind()}"),
         plain("   Walking "),
         strong("-{journey.walking_cost()}"),

@@ -10,6 +10,7 @@ pub const green = Color.rgb(120, 230, 100)
 pub const yellow = Color.rgb(235, 220, 90)
 pub const orange = Color.rgb(255, 155, 70)
 pub const red = Color.rgb(255, 105, 105)
+pub const leaf = Color.rgb(96, 160, 80)
 pub const dust = Color.rgb(190, 145, 70)
 pub const parched = Color.rgb(96, 70, 30)
 

@@ -8,6 +8,7 @@ import ./gut_view
 import ./inspect
 import ./looks { faint, plain, strong }
 import ./map_view
+import ./overview
 
 // This runs again after every key, so it changes the state only inside the handler.
 pub fn show(edit state: App) {
@@ -19,6 +20,17 @@ pub fn show(edit state: App) {
   })
 
   ui.styled_text(status(state.journey), wraps: false)
+  if state.mode is :overview {
+    ui.canvas((edit frame) => overview.draw_map(edit frame, state.journey))
+  } else {
+    surroundings(state)
+  }
+
+  ui.styled_text(key_line(state.mode), wraps: false)
+}
+
+fn surroundings(state: App) {
+  ui.canvas(height: :fixed(1), (edit frame) => overview.draw_route(edit frame, state.journey))
   ui.row(height: :fill, () => {
     ui.canvas((edit frame) => map_view.draw(edit frame, state))
     gut_view.show(state.journey, if state.mode is :choosing_stone(at) { at } else { none })
@@ -33,8 +45,6 @@ pub fn show(edit state: App) {
   ui.column(height: :fixed(news_lines), padding: (1, 0), () => {
     for line in state.news { ui.styled_text([line], wraps: false) }
   })
-
-  ui.styled_text(key_line(state.mode), wraps: false)
 }
 
 fn status(journey: Game) -> List<Run> {
@@ -65,8 +75,16 @@ fn key_line(mode: Mode) -> List<Run> {
       ("g", "gulp"),
       ("c", "cough"),
       ("i", "inspect"),
+      ("m", "map"),
       ("space", "rest"),
       ("q", "quit"),
+    ]
+    :overview => [
+      ("\"", "plants"),
+      ("o", "mudstone"),
+      ("●", "sandstone"),
+      ("◆ ■", "gravel bars"),
+      ("any key", "back"),
     ]
     :inspecting(_) => [("i", "next plant or stone"), ("←↑↓→", "look around"), ("esc", "back")]
     :choosing_stone(_) => [("↑↓", "choose a stone"), ("c", "cough it up"), ("esc", "keep them all")]

@@ -88,7 +88,16 @@ test "inspecting goes around the nearest things, or anywhere with the arrows" {
   expect screen_after("ei\x1b").contains("Adds 18 to her grind, and 3 to the cost")
 }
 
+test "the map names every gravel bar, and looking at it takes no time" {
+  var state = App.new(each(0..10))
+  screen = screen_of(edit state, "m")
+  bars = state.journey.plain.streams.count(stream => stream.bar is not none)
+  expect screen.count("◆ quartz") + screen.count("■ granite") == bars and screen.contains("@")
+  expect screen_of(edit state, "d").contains("134 steps to go · 336 hours left")
+}
+
 test "a screen of any size can be drawn" (columns: u8, rows: u8) {
   var state = App.new(1)
-  expect screen_of(edit state, "", (Int(columns), Int(rows))).lines().size <= max(rows, 1)
+  expect screen_of(edit state, each("", "m"), (Int(columns), Int(rows))).lines().size
+    <= max(rows, 1)
 }
