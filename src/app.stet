@@ -1,7 +1,7 @@
 // The game as the player meets it: what each key does, and what has been said so far.
 import extra/tui { Key, Run }
 import ./floodplain { Direction, Floodplain, Spot }
-import ./game { Action, Game }
+import ./game { Action, Ending, Game }
 import ./inspect
 import ./landscape
 import ./stones { Stone }
@@ -11,6 +11,9 @@ pub const news_lines = 2
 
 pub type Mode =
   | roaming
+  | help
+  | confirming_quit
+  | ended(Ending)
   | overview
   | inspecting(Spot)
   | choosing_stone(Int)  // to cough up, by its place in the queue
@@ -26,6 +29,8 @@ pub type App {
 
 pub fn App.new(seed: Int) -> App { App.on(landscape.generate(seed), seed) }
 pub fn App.on(take plain: Floodplain, seed: Int) -> App { App { seed, journey: Game.new(plain) } }
+
+pub fn App.show_help(edit self) { @mode = :help }
 
 // The spot that the map keeps in view, and that's described below it.
 pub fn App.focus(self) -> Spot {
@@ -45,6 +50,9 @@ fn direction_for(key: Key) -> Direction? {
 pub fn App.press(edit self, key: Key) {
   match @mode {
     :roaming => @press_roaming(key)
+    :help => if key is :char('q') { @quit() } else { @mode = :roaming }
+    :confirming_quit => if key is :char('q' | 'y') { @has_quit = true } else { @mode = :roaming }
+    :ended(_) => @press_ended(key)
     :overview => @mode = :roaming
     :inspecting(spot) => @press_inspecting(key, spot)
     :choosing_stone(at) => @press_choosing(key, at)
@@ -64,6 +72,22 @@ fn App.press_roaming(edit self, key: Key) {
     :char('i') | :tab => @inspect_after(@journey.spot)
     :char('m') => @mode = :overview
     :char(' ') => @act(:rest)
+    :char('?') => @show_help()
+    :char('q') => @quit()
+    else => {}
+  }
+}
+
+// The player is asked first if there's a journey to lose.
+fn App.quit(edit self) {
+  if @journey.hour == 0 { @has_quit = true } else { @mode = :confirming_quit }
+}
+
+// Other keys do nothing, so that an arrow that's still held down can't skip the ending.
+fn App.press_ended(edit self, key: Key) {
+  match key {
+    :char('n') => self = App.new(@seed + 1)
+    :char('r') => self = App.new(@seed)
     :char('q') => @has_quit = true
     else => {}
   }
@@ -120,6 +144,7 @@ fn App.act(edit self, action: Action) {
   known = @journey.history.size
   @journey.act(action) catch refusal { return @say([words.for_refusal(refusal)]) }
   @say(@journey.history[known..].map(words.for_event))
+  if @journey.ending() is some(ending) { @mode = :ended(ending) }
 }
 
 // Earlier lines fade, and stay for as long as there's room.

@@ -39,6 +39,7 @@ fn run_on_screen(edit state: App) -> ui.Ending {
 fn main() -> u8 {
   options = cli.read<Options>("stones-for-supper") catch e { return cli.report(e) }
   var state = App.new(if options.seed is some(seed) { seed } else { Random.below(random_seeds) })
+  state.show_help()
   ending = run_on_screen(edit state) catch e {
     return io.report(1, "stones-for-supper: can't use the terminal: {e}")
   }

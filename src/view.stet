@@ -2,6 +2,7 @@
 import extra/term_ui as ui
 import extra/tui { Run }
 import ./app { App, Mode, news_lines }
+import ./dialogs
 import ./floodplain { forest_edge }
 import ./game { Game, days, deadline, hours_per_day, max_energy }
 import ./gut_view
@@ -27,6 +28,12 @@ pub fn show(edit state: App) {
   }
 
   ui.styled_text(key_line(state.mode), wraps: false)
+  match state.mode {
+    :help => dialogs.help(state.seed)
+    :confirming_quit => dialogs.confirm_quit()
+    :ended(how) => dialogs.ending(state.journey, how, state.seed)
+    :roaming | :overview | :inspecting(_) | :choosing_stone(_) => {}
+  }
 }
 
 fn surroundings(state: App) {
@@ -77,8 +84,12 @@ fn key_line(mode: Mode) -> List<Run> {
       ("i", "inspect"),
       ("m", "map"),
       ("space", "rest"),
+      ("?", "help"),
       ("q", "quit"),
     ]
+    :help => [("any key", "play"), ("q", "quit")]
+    :confirming_quit => [("q", "quit"), ("any other key", "keep going")]
+    :ended(_) => [("n", "next floodplain"), ("r", "this one again"), ("q", "quit")]
     :overview => [
       ("\"", "plants"),
       ("o", "mudstone"),

@@ -1,5 +1,6 @@
 // A Session runs the view with no terminal.
 import ./floodplain { Floodplain, Spot, Tile, start }
+import ./landscape
 import ./stones { Stone }
 
 const right = "\x1b[C"
@@ -96,8 +97,40 @@ test "the map names every gravel bar, and looking at it takes no time" {
   expect screen_of(edit state, "d").contains("134 steps to go · 336 hours left")
 }
 
+test "the help and the keys fit on a screen of 80 by 24" {
+  expect not screen_after(each("", "?", "m", "i", "gc")).contains("…")
+  expect screen_after("?").contains("She can't chew")
+}
+
+test "quitting a journey that has begun takes a second key" {
+  var state = picnic()
+  expect screen_of(edit state, "dq").contains("won't be saved")
+  _ = screen_of(edit state, "nq")
+  expect not state.has_quit
+  _ = screen_of(edit state, "q")
+  expect state.has_quit
+}
+
+test "the ending stays until another journey is chosen" {
+  var state = picnic()
+  screen = screen_of(edit state, "ges{"d".repeat(200)}e ")
+  expect screen.contains("Too hungry") and screen.contains("From 1 meal, she got 100%")
+  (key, seed) = each(("r", 1), ("n", 2))
+  _ = screen_of(edit state, key)
+  expect state.seed == seed and state.journey == Game.new(landscape.generate(seed))
+}
+
+test "no keys can upset it" (choices: List<u8>) {
+  var state = picnic()
+  keys = "wasdddeeggcci\t\rm ?x\x1b"
+  for choice in choices.first_items(40) {
+    at = Int(choice) % keys.size
+    expect screen_of(edit state, keys[at..at + 1]).contains("Energy")
+  }
+}
+
 test "a screen of any size can be drawn" (columns: u8, rows: u8) {
   var state = App.new(1)
-  expect screen_of(edit state, each("", "m"), (Int(columns), Int(rows))).lines().size
+  expect screen_of(edit state, each("", "m", "?"), (Int(columns), Int(rows))).lines().size
     <= max(rows, 1)
 }

@@ -28,10 +28,10 @@ fn main() {
   :started(child) = exec.start("{program} 1", options) else panic("it didn't start")
   terminal = Exec.stream(child, :input) else panic("it has no terminal")
   var screen = tui.Pane.new(80, 24, 0)
-  wait_for(terminal, edit screen, "134 steps to go")
-  terminal.add("d".bytes)
+  wait_for(terminal, edit screen, "Stones for Supper · floodplain 1")
+  terminal.add(" d".bytes)
   wait_for(terminal, edit screen, "133 steps to go")
-  terminal.add("q".bytes)
+  terminal.add("qq".bytes)
 
   // Read to the end, since it can't end while the terminal's buffer is full.
   while tasks.limit_waits(10s, () => terminal.next()) is not none {}

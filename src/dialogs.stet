@@ -1,0 +1,96 @@
+// The boxes that cover the screen: how to play, the end of the journey, and whether to quit.
+import extra/term_ui as ui
+import ./floodplain { forest_edge }
+import ./forecast
+import ./game { Ending, Game, deadline }
+import ./looks { colored, faint, plain, strong }
+import ./plants { Plant }
+import ./stones { Rock }
+
+pub fn help(seed: Int) {
+  ui.dialog("help", "Stones for Supper · floodplain {seed}", width: :fixed(76), () => {
+    ui.column(gap: 1, padding: (1, 0), () => {
+      ui.text(
+        "The dry season is coming from the west. Lead a young dinosaur east to the forest within {game.days} days, and don't let her starve."
+      )
+      ui.text(
+        "She can't chew. Her food waits in line in her gut, and the stones that she has swallowed grind the oldest. The better it's ground, the more energy it gives. But stones take room, weigh her down and wear smooth. The best lie on gravel bars, far off her way."
+      )
+      ui.row(gap: 2, () => {
+        ui.column(width: :fixed(35), plant_legend)
+        ui.column(width: :fill, rock_legend)
+      })
+
+      ui.styled_text([
+        plain("A plant's color is how well she'd grind it: "),
+        colored("fully ", looks.green),
+        colored("mostly ", looks.yellow),
+        colored("poorly ", looks.orange),
+        colored("barely", looks.red),
+      ])
+    })
+  })
+}
+
+fn plant_legend() {
+  ui.styled_text([faint("             needs grind   energy")])
+  for plant in Plant.all {
+    ui.styled_text([
+      colored(looks.plant_symbol(plant), looks.green),
+      plain(
+        " {plant.title.pad_end(10)}{"{plant.toughness}".pad_start(11)}{"{plant.energy}".pad_start(9)}"
+      ),
+    ])
+  }
+}
+
+fn rock_legend() {
+  ui.styled_text([faint("             adds grind   weight")])
+  for rock in Rock.all {
+    ui.styled_text([
+      colored(looks.rock_symbol(rock), looks.rock_color(rock)),
+      plain(" {rock.name.pad_end(10)}{"{rock.bite}".pad_start(10)}{"{rock.weight}".pad_start(9)}"),
+    ])
+  }
+}
+
+pub fn ending(journey: Game, how: Ending, seed: Int) {
+  short_by = (forest_edge - journey.spot.x).with_noun("step", "steps")
+  (title, color, story) = match how {
+    :crossed => (
+      "She made it",
+      looks.green,
+      "She rattles in under the green trees with {(deadline - journey.hour).with_noun("hour", "hours")} to spare.",
+    )
+    :starved => ("Too hungry", looks.red, "Her legs fold under her, {short_by} from the forest.")
+    :too_late => (
+      "Too late",
+      looks.orange,
+      "The dry season takes the last of the plain, with her still {short_by} from the forest.",
+    )
+  }
+
+  ui.dialog("ending", "{title} · floodplain {seed}", width: :fixed(56), () => {
+    ui.column(gap: 1, padding: (2, 1), () => {
+      ui.styled_text([colored(story, color)])
+      ui.text(diary(journey))
+    })
+  })
+}
+
+fn diary(journey: Game) -> Text {
+  meals = journey.history.filter_map(event => if event is :digested(meal, _) { meal } else { none })
+  gulped = journey.history.count(event => event is :gulped(_))
+  coughed = journey.history.count(event => event is :coughed(_))
+  stones = "She swallowed {gulped.with_noun("stone", "stones")} and coughed up {coughed}."
+  if meals.is_empty() { return "{stones}\nShe never finished a meal." }
+
+  share = 100 * meals.sum(meal => meal.energy()) / meals.sum(meal => meal.plant.energy)
+  "{stones}\nFrom {meals.size.with_noun("meal", "meals")}, she got {share}% of the energy."
+}
+
+pub fn confirm_quit() {
+  ui.dialog("quit", "Quit?", width: :fixed(40), () => {
+    ui.column(padding: (2, 1), () => ui.text("This journey won't be saved."))
+  })
+}
