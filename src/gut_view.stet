@@ -42,9 +42,7 @@ fn rows(journey: Game, chosen: Int?) -> List<List<Run>> {
     // A large item's symbol is repeated on each row that it fills.
     filler = [plain(" "), row[0]]
     is_chosen = chosen == at
-    if is_chosen {
-      for edit run in row[1..] { run.style.reverse = run.text.is_ascii() }
-    }
+    row[1].style.reverse = is_chosen  // This is its name.
 
     drawn.push([strong(if is_chosen { ">" } else { " " })] + row)
     for _ in 1..item.room() { drawn.push(filler) }

@@ -71,5 +71,5 @@ pub fn gauge(amount: Int, full: Int, cells: Int, color: Color) -> List<Run> {
   require 0 <= amount <= full
 
   filled = (amount * cells).ceil_div(full)
-  [colored("█".repeat(filled), color), faint("░".repeat(cells - filled))]
+  [colored("━".repeat(filled), color), faint("─".repeat(cells - filled))]
 }

@@ -41,7 +41,7 @@ test "arrows and letters walk, and she faces the way that she last went" {
 test "the gut lists what she swallowed in order, with what each meal will yield" {
   screen = screen_after("geg")
   expect screen.contains("Gut 5/12") and screen.contains("Grind 21   Walking -9/hour")
-  rows = ["granite   ██████ grind 18", "fern      +120 in 4h", "mudstone  ██░░░░ grind 1"]
+  rows = ["granite   ━━━━━━ grind 18", "fern      +120 in 4h", "mudstone  ━━──── grind 1"]
   places = rows.filter_map(row => screen.find_bytes(row))
   expect places.size == 3 and places.is_sorted()
 }
