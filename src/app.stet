@@ -28,7 +28,10 @@ pub type App {
 }
 
 pub fn App.new(seed: Int) -> App { App.on(landscape.generate(seed), seed) }
-pub fn App.on(take plain: Floodplain, seed: Int) -> App { App { seed, journey: Game.new(plain) } }
+
+pub fn App.on(take plain: Floodplain, seed: Int) -> App {
+  App { seed, journey: Game.new(plain), news: [words.first_hint()] }
+}
 
 pub fn App.show_help(edit self) { @mode = :help }
 

@@ -1,9 +1,10 @@
 // The boxes that cover the screen: how to play, the end of the journey, and whether to quit.
 import extra/term_ui as ui
+import extra/tui { Run }
 import ./floodplain { forest_edge }
 import ./forecast
 import ./game { Ending, Game, deadline }
-import ./looks { colored, faint, plain, strong }
+import ./looks { colored, plain, strong }
 import ./plants { Plant }
 import ./stones { Rock }
 
@@ -33,26 +34,34 @@ pub fn help(seed: Int) {
 }
 
 fn plant_legend() {
-  ui.styled_text([faint("             needs grind   energy")])
+  legend_row(plain("  "), "", "needs grind", "energy")
   for plant in Plant.all {
-    ui.styled_text([
-      colored(looks.plant_symbol(plant), looks.green),
-      plain(
-        " {plant.title.pad_end(10)}{"{plant.toughness}".pad_start(11)}{"{plant.energy}".pad_start(9)}"
-      ),
-    ])
+    symbol = colored(looks.plant_symbol(plant), looks.green)
+    legend_row(symbol, plant.title, "{plant.toughness}", "{plant.energy}")
   }
 }
 
 fn rock_legend() {
-  ui.styled_text([faint("             adds grind   weight")])
+  legend_row(plain("  "), "", "adds grind", "weight")
   for rock in Rock.all {
-    ui.styled_text([
-      colored(looks.rock_symbol(rock), looks.rock_color(rock)),
-      plain(" {rock.name.pad_end(10)}{"{rock.bite}".pad_start(10)}{"{rock.weight}".pad_start(9)}"),
-    ])
+    symbol = colored(looks.rock_symbol(rock), looks.rock_color(rock))
+    legend_row(symbol, rock.name, "{rock.bite}", "{rock.weight}")
   }
 }
+
+fn legend_row(symbol: Run, name: Str, grind: Str, other: Str) {
+  columns = " {name.pad_end(10)}{grind.pad_start(11)}{other.pad_start(8)}"
+  ui.styled_text([symbol, plain(columns)], wraps: false)
+}
+
+const safe_at_last: List<Text> = [
+  `                         __       ▲     ▲`,
+  `                        / o)     ▲▲▲   ▲▲▲`,
+  `             _.-----._ / /    ▲ ▲▲▲▲▲ ▲▲▲▲▲`,
+  `         _.-'  ◆ ■ ●    /    ▲▲▲▲▲▲▲▲▲▲▲▲▲▲▲`,
+  `   ~--''--._  .___.  .-'    ▲▲▲▲▲ |     |`,
+  `            |_|   |_|         |   |     |`,
+]
 
 pub fn ending(journey: Game, how: Ending, seed: Int) {
   short_by = (forest_edge - journey.spot.x).with_noun("step", "steps")
@@ -72,6 +81,12 @@ pub fn ending(journey: Game, how: Ending, seed: Int) {
 
   ui.dialog("ending", "{title} · floodplain {seed}", width: :fixed(56), () => {
     ui.column(gap: 1, padding: (2, 1), () => {
+      if how is :crossed {
+        ui.column(() => {
+          for line in safe_at_last { ui.styled_text([colored(line, color)], wraps: false) }
+        })
+      }
+
       ui.styled_text([colored(story, color)])
       ui.text(diary(journey))
     })

@@ -21,7 +21,7 @@ pub fn draw_route(edit frame: Frame, journey: Game) {
 
   for stream in journey.plain.streams {
     look = looks.colored(looks.rock_symbol(stream.rock).trim(), looks.rock_color(stream.rock))
-    x = stream.bar?.x else stream.course[journey.spot.y]
+    x = stream.bar?.x else stream.course[height / 2]
     frame.put(x * frame.columns / width, 0, look.text, look.style)
   }
 

@@ -31,6 +31,7 @@ test "the screen shows her, the clock and the way to go" {
   screen = screen_after("")
   expect screen.contains("~@") and screen.contains("Day 1/14")
   expect screen.contains("134 steps to go · 336 hours left")
+  expect screen.contains("First, she needs stones.")
 }
 
 test "arrows and letters walk, and she faces the way that she last went" {

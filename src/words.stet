@@ -15,6 +15,10 @@ table edge_word(edge: Edge) -> Str {
 
 pub fn stone_name(stone: Stone) -> Text { "{edge_word(stone.edge)} {stone.rock.name}" }
 
+pub fn first_hint() -> Run {
+  plain("First, she needs stones. Stand on one (●) in the stream ahead, and press g.")
+}
+
 pub fn for_event(event: Event) -> Run {
   match event {
     :ate(plant) => plain("She eats the {plant.title}.")
