@@ -1,11 +1,17 @@
-// Types into the built program, PROGRAM, on a terminal of its own, and checks what it draws.
-//
-// Keep this to starting, a key or two and quitting. Test whole screens with a ui.Session.
+// Plays a whole journey in the built program, PROGRAM, on a terminal of its own.
 import exec
 import net
 import settings
 import tasks
 import extra/tui
+
+// A way across floodplain 1, by sandstone and then granite. Changing the land or the rules calls
+// for a new one.
+const winning_keys: List<Text> = [
+  "ssssssddddddwwddddgsdgdsddsssseseaedwwwdddddsdewdddsdewdddddewdesdddddddedddddes",
+  "ccccssddsdssddddddddddddgsgdgaasaeaaewwddddwddwdwwwwwwdesdddddewdddedddddddddddd",
+  "dddwwedddddddddddddddddsesdddessdddddesddedddddddddddddddddwwwwweddddeccccdd",
+]
 
 // Plays the program's output on `screen`, which is a terminal emulator, until that shows `text`.
 fn wait_for(terminal: net.Conn, edit screen: tui.Pane, text: Str) {
@@ -29,9 +35,14 @@ fn main() {
   terminal = Exec.stream(child, :input) else panic("it has no terminal")
   var screen = tui.Pane.new(80, 24, 0)
   wait_for(terminal, edit screen, "Stones for Supper · floodplain 1")
-  terminal.add(" d".bytes)
-  wait_for(terminal, edit screen, "133 steps to go")
-  terminal.add("qq".bytes)
+  terminal.add(" ".bytes)
+  wait_for(terminal, edit screen, "First, she needs stones.")
+  terminal.add(winning_keys.join("").bytes)
+  wait_for(terminal, edit screen, "She made it")
+  wait_for(terminal, edit screen, "0 steps to go · 91 hours left")
+  terminal.add("n".bytes)
+  wait_for(terminal, edit screen, "134 steps to go · 336 hours left")
+  terminal.add("q".bytes)
 
   // Read to the end, since it can't end while the terminal's buffer is full.
   while tasks.limit_waits(10s, () => terminal.next()) is not none {}
