@@ -32,7 +32,7 @@ A plant's color shows how well her present stones would grind it, from green to 
 
 ## What's only tested
 - What inspecting says comes true, for generated stones and meals.
-- Walking, eating, gulping and coughing agree with a separate, plain model of the rules.
+- How much each stone grinds and wears, and the effects of walking, eating, gulping and coughing, agree with a separate, plain model of the rules.
 - On 60 floodplains, she can reach the forest and every streambed, and good stones lie only on gravel bars.
 - Simple automatic players can win each of the first 200 floodplains. That isn't promised for every one. Of 40, they win none without stones, and more if they detour for good ones.
 - The screens and the keys, and one whole journey in the built program.

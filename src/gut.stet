@@ -147,14 +147,18 @@ pub fn Gut.churn(edit self) -> Meal? {
   if is_done { Meal { plant, grinding } } else { none }
 }
 
+// Lets a proof reason about one item apart from those on either side of it.
 proof fn split_at(queue: [Item], at: Int) {
   require 0 <= at < queue.size
   claim foods_in(queue) == foods_in(queue[..at]) + foods_in([queue[at]]) + foods_in(queue[at + 1..])
   claim stones_in(queue)
     == stones_in(queue[..at]) + stones_in([queue[at]]) + stones_in(queue[at + 1..])
+
+  // Both follow from this, and the search is long without it.
   prove queue == queue[..at] + [queue[at]] + queue[at + 1..]
 }
 
+// Wear leaves the food, the order and the room as they were.
 proof fn wear_touches_only_stones(queue: [Item], grit: Int) {
   require 0 <= grit <= 100
   claim foods_in(queue.map(item => item.worn(grit))) == foods_in(queue)
