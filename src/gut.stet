@@ -154,7 +154,7 @@ proof fn split_at(queue: [Item], at: Int) {
   claim stones_in(queue)
     == stones_in(queue[..at]) + stones_in([queue[at]]) + stones_in(queue[at + 1..])
 
-  // Both follow from this, and the search is long without it.
+  // Both claims follow from this.
   prove queue == queue[..at] + [queue[at]] + queue[at + 1..]
 }
 
