@@ -82,6 +82,21 @@ test "she swallows the best stone of a pile, and its weight makes walking dearer
   expect game.energy == 400 - 3 - 8
 }
 
+test "her stones weigh on her in both hours of a step into mud or a stream" {
+  ground = each(Ground.mud, Ground.stream)
+  var game = game_on([Tile { ground: :gravel, stones: [granite] }, Tile { ground }])
+  game.act(:gulp)
+  game.act(:walk(:east))
+  expect (game.hour, game.energy) == (3, 400 - 3 - 2 * 8)
+}
+
+test "she can eat a plant until the hour that the drought withers it" {
+  game = game_on([Tile { ground: :meadow, plant: :fern }])
+  var in_time = Game { ..game, hour: 69 }, too_late = Game { ..game, hour: 70 }
+  expect in_time.act(:eat) succeeds
+  expect too_late.act(:eat) fails :no_plant_here
+}
+
 test "a plant that doesn't fit stays where it grew" {
   var game = game_on([Tile { ground: :gravel, plant: :cycad, stones: List.filled(5, granite) }])
   for _ in 0..5 { game.act(:gulp) }
