@@ -1,4 +1,7 @@
 // Her stomach: one queue of stones and food, in the order that she swallowed them.
+part proofs/gut
+
+import ./digestion { Contents, Mouthful, bite_of }
 import ./plants { Plant }
 import ./stones { Stone }
 
@@ -13,7 +16,15 @@ pub data Food { plant: Plant, hours: Size = 0, grinding: Size = 0 } where hours 
 // A mouthful that has left the gut, and all the grinding that it got.
 pub data Meal { plant: Plant, grinding: Size }
 
-pub fn Meal.energy(self) -> Int { @plant.energy_from(@grinding) }
+pub spec fn Meal.as_mouthful(self) -> Mouthful {
+  Mouthful { plant: @plant, hours_left: 0, grinding: @grinding }
+}
+
+pub fn Meal.energy(self) -> Int {
+  claim result == @as_mouthful().energy()
+
+  @plant.energy_from(@grinding)
+}
 
 pub type Item = stone(Stone) | food(Food)
 
@@ -47,20 +58,44 @@ pub fn Item.as_stone(self) -> Stone? {
 fn foods_in(queue: [Item]) -> List<Food> { queue.filter_map(item => item.as_food()) }
 fn stones_in(queue: [Item]) -> List<Stone> { queue.filter_map(item => item.as_stone()) }
 
+spec fn Food.as_mouthful(self) -> Mouthful {
+  Mouthful { plant: @plant, hours_left: @plant.hours - @hours, grinding: @grinding }
+}
+
 // The oldest item comes first.
 pub type Gut { pub readonly queue: List<Item> = [] }
   // Stones and food together never exceed the capacity.
   claim @queue.sum(item => item.room()) <= capacity
 
+// The gut in the terms of the rules of digestion.
+pub spec fn Gut.contents(self) -> Contents {
+  Contents { stones: stones_in(@queue), foods: foods_in(@queue).map(food => food.as_mouthful()) }
+}
+
 pub fn Gut.new() -> Gut { Gut {} }
 
-pub fn Gut.free_room(self) -> Int { capacity - @queue.sum(item => item.room()) }
+pub fn Gut.free_room(self) -> Int {
+  claim result == @contents().free_room() and result >= 0
+
+  proof totals(@queue)
+  capacity - @queue.sum(item => item.room())
+}
 
 // What her stones weigh. Food is light enough not to count.
-pub fn Gut.weight(self) -> Int { @queue.sum(item => item.weight()) }
+pub fn Gut.weight(self) -> Int {
+  claim result == @contents().weight()
+
+  proof totals(@queue)
+  @queue.sum(item => item.weight())
+}
 
 // The grinding that the oldest food gets in the next hour.
-pub fn Gut.grind(self) -> Int { bare_grind + @queue.sum(item => item.bite()) }
+pub fn Gut.grind(self) -> Int {
+  claim result == @contents().grind()
+
+  proof totals(@queue)
+  bare_grind + @queue.sum(item => item.bite())
+}
 
 pub fn Gut.foods(self) -> List<Food> { foods_in(@queue) }
 pub fn Gut.stones(self) -> List<Stone> { stones_in(@queue) }
@@ -75,8 +110,27 @@ fn Gut.swallow(edit self, item: Item) -> Bool {
   true
 }
 
-pub fn Gut.swallow_plant(edit self, plant: Plant) -> Bool { @swallow(:food(Food { plant })) }
-pub fn Gut.swallow_stone(edit self, stone: Stone) -> Bool { @swallow(:stone(stone)) }
+pub fn Gut.swallow_plant(edit self, plant: Plant) -> Bool {
+  claim result == (plant.room <= (old self).contents().free_room())
+  claim if result {
+    @contents() == (old self).contents().with_plant(plant)
+  } else {
+    self == old self
+  }
+
+  @swallow(:food(Food { plant }))
+}
+
+pub fn Gut.swallow_stone(edit self, stone: Stone) -> Bool {
+  claim result == (stone.rock.room <= (old self).contents().free_room())
+  claim if result {
+    @contents() == (old self).contents().with_stone(stone)
+  } else {
+    self == old self
+  }
+
+  @swallow(:stone(stone))
+}
 
 // Brings up the stone at this place in the queue. Returns none if no stone is there.
 pub fn Gut.cough_up(edit self, at: Int) -> Stone? {
@@ -122,10 +176,19 @@ pub fn Gut.churn(edit self) -> Meal? {
     stones_in(@queue) == stones_in(old @queue).map(stone => stone.worn(oldest.plant.grit))
   }
 
+  // That's just what the rules of digestion say.
+  claim @contents() == (old self).contents().after_hour() and match result {
+    some(meal) => (old self).contents().leaving() == meal.as_mouthful()
+    none => (old self).contents().leaving() is none
+  } by {
+    is_an_hour_later(old self, self, result)
+  }
+
   at = try @queue.find_where(item => item is :food(_))
   Food { plant, hours, grinding: so_far } = @queue[at].as_food() else panic("it was found as food")
   grinding = so_far + @grind()
   spec before = @queue
+  prove grinding == so_far + bare_grind + before.sum(item => item.bite()) by { totals(before) }
   proof split_at(before, at)
   prove foods_in(before[..at]) == []
   prove foods_in(before).first() == before[at].as_food()
@@ -145,28 +208,4 @@ pub fn Gut.churn(edit self) -> Meal? {
   proof wear_touches_only_stones(@queue, plant.grit)
   @queue = @queue.map(item => item.worn(plant.grit))
   if is_done { Meal { plant, grinding } } else { none }
-}
-
-// Lets a proof reason about one item apart from those on either side of it.
-proof fn split_at(queue: [Item], at: Int) {
-  require 0 <= at < queue.size
-  claim foods_in(queue) == foods_in(queue[..at]) + foods_in([queue[at]]) + foods_in(queue[at + 1..])
-  claim stones_in(queue)
-    == stones_in(queue[..at]) + stones_in([queue[at]]) + stones_in(queue[at + 1..])
-
-  // Both claims follow from this.
-  prove queue == queue[..at] + [queue[at]] + queue[at + 1..]
-}
-
-// Wear leaves the food, the order and the room as they were.
-proof fn wear_touches_only_stones(queue: [Item], grit: Int) {
-  require 0 <= grit <= 100
-  claim foods_in(queue.map(item => item.worn(grit))) == foods_in(queue)
-  claim stones_in(queue.map(item => item.worn(grit)))
-    == stones_in(queue).map(stone => stone.worn(grit))
-
-  claim queue.map(item => item.worn(grit)).sum(item => item.room())
-    == queue.sum(item => item.room())
-
-  if queue.size > 0 { wear_touches_only_stones(queue[..queue.size - 1], grit) }
 }

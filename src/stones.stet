@@ -1,4 +1,5 @@
 // The stones that she can swallow.
+import ./digestion { bite_of }
 
 // How rough a stone still is, from perfectly smooth to `fresh_edge`.
 pub const fresh_edge = 1000
@@ -19,7 +20,7 @@ pub data Stone { rock: Rock, edge: Edge }
 
 // The grinding that the stone does in an hour.
 pub fn Stone.bite(self) -> Int {
-  claim 0 <= result <= @rock.bite
+  claim result == bite_of(self) and 0 <= result <= @rock.bite
   claim (result == 0) == (@edge == 0)
 
   (@rock.bite * @edge).ceil_div(fresh_edge)

@@ -1,0 +1,71 @@
+// The lemmas behind the gut's claims.
+part of gut
+
+// Lets a proof reason about one item apart from those on either side of it.
+proof fn split_at(queue: [Item], at: Int) {
+  require 0 <= at < queue.size
+  claim foods_in(queue) == foods_in(queue[..at]) + foods_in([queue[at]]) + foods_in(queue[at + 1..])
+  claim stones_in(queue)
+    == stones_in(queue[..at]) + stones_in([queue[at]]) + stones_in(queue[at + 1..])
+
+  // Both claims follow from this.
+  prove queue == queue[..at] + [queue[at]] + queue[at + 1..]
+}
+
+// Wear leaves the food, the order and the room as they were.
+proof fn wear_touches_only_stones(queue: [Item], grit: Int) {
+  require 0 <= grit <= 100
+  claim foods_in(queue.map(item => item.worn(grit))) == foods_in(queue)
+  claim stones_in(queue.map(item => item.worn(grit)))
+    == stones_in(queue).map(stone => stone.worn(grit))
+
+  claim queue.map(item => item.worn(grit)).sum(item => item.room())
+    == queue.sum(item => item.room())
+
+  if queue.size > 0 { wear_touches_only_stones(queue[..queue.size - 1], grit) }
+}
+
+// A total over the queue is the total of its stones and its food.
+proof fn totals(queue: [Item]) {
+  claim queue.sum(item => item.room())
+    == stones_in(queue).sum(stone => stone.rock.room)
+      + foods_in(queue).map(food => food.as_mouthful()).sum(food => food.plant.room)
+  claim queue.sum(item => item.weight()) == stones_in(queue).sum(stone => stone.rock.weight)
+  claim queue.sum(item => item.bite()) == stones_in(queue).sum(stone => bite_of(stone))
+
+  if queue.size > 0 { totals(queue[..queue.size - 1]) }
+}
+
+// What `churn` claims of the queue amounts to an hour of the rules of digestion.
+proof fn is_an_hour_later(before: Gut, after: Gut, left: Meal?) {
+  require if foods_in(before.queue).is_empty() { left is none and after.queue == before.queue }
+  require if foods_in(before.queue).first() is some(oldest) {
+    spec grinding = oldest.grinding + bare_grind + before.queue.sum(item => item.bite())
+    spec waiting = foods_in(before.queue)[1..]
+    if oldest.hours + 1 == oldest.plant.hours {
+      left is some(meal)
+        and meal.plant == oldest.plant
+        and meal.grinding == grinding
+        and foods_in(after.queue) == waiting
+    } else {
+      left is none
+        and foods_in(after.queue).first() is some(ground)
+        and ground.plant == oldest.plant
+        and ground.hours == oldest.hours + 1
+        and ground.grinding == grinding
+        and foods_in(after.queue)[1..] == waiting
+    }
+  }
+
+  require if foods_in(before.queue).first() is some(oldest) {
+    stones_in(after.queue) == stones_in(before.queue).map(stone => stone.worn(oldest.plant.grit))
+  }
+
+  claim after.contents() == before.contents().after_hour()
+  claim (left is none) == (before.contents().leaving() is none)
+  claim if left is some(meal) { before.contents().leaving() == meal.as_mouthful() }
+
+  totals(before.queue)
+  prove after.contents().stones == before.contents().after_hour().stones
+  prove after.contents().foods == before.contents().after_hour().foods
+}
