@@ -31,6 +31,10 @@ pub spec fn Contents.with_stone(self, stone: Stone) -> Contents {
   Contents { stones: @stones + [stone], foods: @foods }
 }
 
+pub spec fn Contents.without_stone(self, at: Int) -> Contents {
+  Contents { stones: @stones.without(at), foods: @foods }
+}
+
 pub spec fn Contents.with_plant(self, plant: Plant) -> Contents {
   Contents {
     stones: @stones,

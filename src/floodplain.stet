@@ -20,6 +20,16 @@ pub table Direction | dx: Int | dy: Int {
 }
 
 pub fn Spot.toward(self, direction: Direction) -> Spot? {
+  claim {
+    spec x = if direction is :east { @x + 1 } else if direction is :west { @x - 1 } else { @x }
+    spec y = if direction is :south { @y + 1 } else if direction is :north { @y - 1 } else { @y }
+    if 0 <= x < width and 0 <= y < height {
+      result is some(next) and next.x == x and next.y == y
+    } else {
+      result is none
+    }
+  }
+
   spot_at(@x + direction.dx, @y + direction.dy)
 }
 

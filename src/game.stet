@@ -1,5 +1,8 @@
 // One journey across a floodplain: what she can do, and what it costs.
-import ./floodplain { Direction, Floodplain, Ground, Spot, forest_edge, start }
+part game_rules
+
+import ./digestion { Contents, Mouthful, bite_of }
+import ./floodplain { Direction, Floodplain, Ground, Spot, Tile, forest_edge, start }
 import ./gut { Gut, Meal }
 import ./plants { Plant }
 import ./stones { Stone }
@@ -56,13 +59,25 @@ pub type Game {
   claim 0 <= @energy <= max_energy
   claim 0 <= @hour <= deadline
 
+  // All that she has eaten has left her gut or is still in it, in the order that she ate it.
+  claim plants_eaten_in(@history)
+    == meals_in(@history).map(meal => meal.plant)
+      + @stomach.contents().foods.map(food => food.plant)
+
 pub fn Game.new(take plain: Floodplain) -> Game {
+  claim result.plain == plain and result.spot == start and result.stomach.queue.is_empty()
+  claim result.energy == 400 and result.hour == 0 and result.history.is_empty()
+
   Game { plain, spot: start, stomach: Gut.new(), energy: first_energy, hour: 0 }
 }
 
 // Returns none while the journey goes on. A step into the forest counts even if it takes her last
 // hour or the last of her energy.
 pub fn Game.ending(self) -> Ending? {
+  claim (result == :crossed) == (@spot.x >= 136)
+  claim (result == :starved) == (@spot.x < 136 and @energy == 0)
+  claim (result == :too_late) == (@spot.x < 136 and @energy > 0 and @hour == 14 * 24)
+
   if @spot.x >= forest_edge { return :crossed }
   if @energy == 0 { return :starved }
   if @hour == deadline { return :too_late }
@@ -79,11 +94,19 @@ pub fn Game.dry_columns(self) -> Int {
 
 // The plant that's growing there. Nothing lives where the drought has come.
 pub fn Game.plant_at(self, spot: Spot) -> Plant? {
+  claim result == @living_plant(spot)
+
   if spot.x < @dry_columns() { none } else { @plain.tile(spot).plant }
 }
 
 // Where in the tile's pile the stone is that she would swallow there.
 fn Game.find_best_stone(self, spot: Spot) -> Int? {
+  spec pile = @plain.tile(spot).stones
+  claim (result is none) == pile.is_empty()
+  claim if result is some(at) {
+    0 <= at < pile.size and every stone in pile { bite_of(stone) <= bite_of(pile[at]) }
+  }
+
   @plain.tile(spot).stones.find_max_by(stone => stone.bite())
 }
 
@@ -97,6 +120,21 @@ pub fn Game.act(edit self, action: Action) {
   claim if fails { identical(self, old self) }
   claim if (old self).ending() is not none { fails }
 
+  // She's refused just when the rules say, and for their reason.
+  claim if (old self).refusal(action) is some(reason) { fails reason } else { succeeds }
+
+  // What she swallows is what left the ground, and the rest of the land stays as it was.
+  claim if succeeds {
+    spec move = (old self).move(action)
+    @spot == move.spot
+      and @plain.tile(old @spot).plant == move.plant_left
+      and @plain.tile(old @spot).stones == move.stones_left
+      and differs_only_at(old @plain, @plain, old @spot)
+  }
+
+  // Her gut churns once for each hour that passes, and each hour costs what the rules say.
+  claim if succeeds { @condition() == (old self).condition_after(action) }
+
   if @ending() is not none { fail Refusal.journey_is_over }
   match action {
     :walk(direction) => return @walk(direction)
@@ -106,14 +144,29 @@ pub fn Game.act(edit self, action: Action) {
     :cough(at) => @cough(at)
   }
 
+  prove @condition() == (old self).condition_before_time(action)
   @pass_hour(resting_cost)
 }
 
 fn Game.walk(edit self, direction: Direction) {
+  proved require @ending() is none
+  claim if succeeds {
+    @condition() == (old self).condition().after_step(@plain.tile(@spot).ground)
+  }
+
   next = @spot.toward(direction) else fail Refusal.off_the_plain
   ground = @plain.tile(next).ground
   hours = ground.hours else fail Refusal.blocked(ground)
-  for _ in 0..hours {
+  spec at_first = @condition()
+  for passed in 0..hours {
+    invariant if passed == 0 { @condition() == at_first }
+    invariant if passed == 1 {
+      @condition() == at_first.after_hour(5 + at_first.gut.weight())
+    }
+
+    invariant if passed == 2 { @condition() == at_first.after_step(ground) }
+    invariant @stomach.contents().weight() == at_first.gut.weight()
+
     if @ending() is none { @pass_hour(@walking_cost()) }
   }
 
@@ -121,6 +174,8 @@ fn Game.walk(edit self, direction: Direction) {
 }
 
 fn Game.eat(edit self) {
+  claim if succeeds { @condition() == (old self).condition_before_time(:eat) }
+
   plant = @plant_at(@spot) else fail Refusal.no_plant_here
   if not @stomach.swallow_plant(plant) { fail Refusal.needs_room(plant.room) }
   @plain.tile(@spot).plant = none
@@ -128,6 +183,8 @@ fn Game.eat(edit self) {
 }
 
 fn Game.gulp(edit self) {
+  claim if succeeds { @condition() == (old self).condition_before_time(:gulp) }
+
   at = @find_best_stone(@spot) else fail Refusal.no_stone_here
   stone = @plain.tile(@spot).stones[at]
   if not @stomach.swallow_stone(stone) { fail Refusal.needs_room(stone.rock.room) }
@@ -137,6 +194,8 @@ fn Game.gulp(edit self) {
 
 // The stone lands at her feet, as worn as it was.
 fn Game.cough(edit self, at: Int) {
+  claim if succeeds { @condition() == (old self).condition_before_time(:cough(at)) }
+
   stone = @stomach.cough_up(at) else fail Refusal.not_a_stone
   @plain.tile(@spot).stones.push(stone)
   @history.push(:coughed(stone))
@@ -149,6 +208,7 @@ fn Game.pass_hour(edit self, cost: Int) {
   // She gains nothing but the energy of the meal that leaves, and loses none of it unless she's
   // full.
   claim @energy == max(min(old @energy + income_from(old @stomach) - cost, max_energy), 0)
+  claim @condition() == (old self).condition().after_hour(cost)
 
   smooth_before = @smooth_stones()
   meal = @stomach.churn()

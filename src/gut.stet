@@ -72,6 +72,11 @@ pub spec fn Gut.contents(self) -> Contents {
   Contents { stones: stones_in(@queue), foods: foods_in(@queue).map(food => food.as_mouthful()) }
 }
 
+// How many stones are ahead of this place in the queue.
+pub spec fn Gut.stones_before(self, at: Int) -> Int {
+  if 0 <= at <= @queue.size { stones_in(@queue[..at]).size } else { 0 }
+}
+
 pub fn Gut.new() -> Gut { Gut {} }
 
 pub fn Gut.free_room(self) -> Int {
@@ -141,7 +146,14 @@ pub fn Gut.cough_up(edit self, at: Int) -> Stone? {
     @queue == old @queue
   }
 
+  claim if result is some(stone) {
+    spec place = (old self).stones_before(at)
+    (old self).contents().stones.get(place) == stone
+      and @contents() == (old self).contents().without_stone(place)
+  }
+
   :stone(stone) = try @queue.get(at) else return none
+  proof split_at(@queue, at)
   _ = @queue.remove(at)
   stone
 }
