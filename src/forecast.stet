@@ -1,6 +1,6 @@
 // What her present stones will make of her food. A forecast runs a copy of the gut forward, so it
 // allows for the wear from everything that's ahead in the queue.
-import ./digestion { Contents }
+import ./digestion { Contents, Mouthful }
 import ./gut { Gut, Meal }
 import ./plants { Plant }
 
@@ -9,9 +9,16 @@ pub data Forecast { meal: Meal, hours: Int }
 
 pub type Verdict = fully | mostly | poorly | barely
 
+pub spec fn verdict_due(meal: Mouthful) -> Verdict {
+  if meal.energy() == meal.plant.energy { return :fully }
+  if 100 * meal.energy() >= 70 * meal.plant.energy { return :mostly }
+  if 100 * meal.energy() >= 35 * meal.plant.energy { :poorly } else { :barely }
+}
+
 // How well a meal was ground, by the share of the plant's energy that it yields.
 pub fn verdict(meal: Meal) -> Verdict {
   claim (result == :fully) == (meal.grinding >= meal.plant.toughness * meal.plant.hours)
+  claim result == verdict_due(meal.as_mouthful())
 
   match percent_yield(meal) {
     100 => :fully

@@ -12,6 +12,13 @@ import ./words
 pub data Report { title: Text, finding: Run, detail: Run }
 
 pub fn report(journey: Game, spot: Spot) -> Report {
+  // Every living plant is judged by her present gut, and nothing is promised of a withered one.
+  claim if journey.living_plant(spot) is some(plant) {
+    result.finding == plant_finding(journey.stomach, plant)
+  }
+
+  claim if journey.living_plant(spot) is none { plant_finding never called }
+
   place = if spot == journey.spot { "at her feet" } else { words.bearing(journey.spot, spot) }
   stone = journey.best_stone_at(spot)
   if journey.plant_at(spot) is some(plant) {
@@ -61,6 +68,17 @@ table verdict_words(verdict: Verdict) -> Str {
 }
 
 fn plant_finding(stomach: Gut, plant: Plant) -> Run {
+  // The verdict, the energy and the hours are those that the rules of digestion give.
+  spec contents = stomach.contents()
+  spec meal = contents.meal_from(plant)
+  spec hours = contents.hours_for(contents.foods.size) + plant.hours
+  claim result.text
+    == if plant.room > contents.food_room() {
+      "Her stones leave no room for it."
+    } else {
+      "{verdict_words(forecast.verdict_due(meal))}: {meal.energy()} of its {plant.energy} energy, in {hours} hours."
+    }
+
   due = forecast.of_plant(stomach, plant)
     else return colored("Her stones leave no room for it.", looks.red)
   verdict = forecast.verdict(due.meal)

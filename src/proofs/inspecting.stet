@@ -1,0 +1,93 @@
+// Proves that inspecting tells the truth, of the real forecast and the real game. The program
+// doesn't call this.
+import ../digestion { Mouthful }
+import ../forecast
+import ../game { Action, Game }
+import ../plants { Plant }
+
+// She inspects a plant, walks and rests as she likes, eats it, and then walks, rests and eats as
+// she likes. The meal that leaves in that plant's turn is the one that was promised.
+pub fn forecast_comes_true(
+  take journey: Game,
+  plant: Plant,
+  on_the_way: [Action],
+  afterward: [Action],
+) -> ProofOnly<Bool> {
+  claim result
+
+  promised = forecast.of_plant(journey.stomach, plant) else return proof_only(true)
+  spec meal = promised.meal.as_mouthful()
+  spec turn = all_meals(journey).size
+  for action in on_the_way {
+    invariant all_meals(journey).size == turn
+      and journey.stomach.contents().meal_from(plant) == meal
+
+    if action is :walk(_) | :rest { attempt(edit journey, action) }
+  }
+
+  if journey.plant_at(journey.spot) != plant { return proof_only(true) }
+  proof keeps_promises(journey, :eat)
+  journey.act(:eat) catch _ { return proof_only(true) }
+  for action in afterward {
+    invariant all_meals(journey).get(turn) == meal
+
+    if action is :walk(_) | :rest | :eat { attempt(edit journey, action) }
+  }
+
+  spec digested = journey.condition().meals
+  proof_only(turn >= digested.size or digested[turn] == meal)
+}
+
+// The meals that have left her gut, and then those that are due to.
+spec fn meals_of(condition: game.Condition) -> List<Mouthful> {
+  condition.meals + condition.gut.meals_due()
+}
+
+spec fn all_meals(journey: Game) -> List<Mouthful> { meals_of(journey.condition()) }
+
+fn attempt(edit journey: Game, action: Action) {
+  proved require action is :walk(_) | :rest | :eat
+  claim all_meals(old journey).is_prefix_of(all_meals(journey))
+  claim if action is not :eat {
+    all_meals(journey) == all_meals(old journey) and every plant: Plant {
+      journey.stomach.contents().meal_from(plant)
+        == (old journey).stomach.contents().meal_from(plant)
+    }
+  }
+
+  proof keeps_promises(journey, action)
+  journey.act(action) catch _ {}
+}
+
+// Walking and resting change no meal, and eating adds just the one that was forecast.
+proof fn keeps_promises(journey: Game, action: Action) {
+  spec (before, after) = (journey.condition(), journey.condition_after(action))
+  claim if action is :walk(_) | :rest {
+    meals_of(after) == meals_of(before)
+      and every plant: Plant { after.gut.meal_from(plant) == before.gut.meal_from(plant) }
+  }
+
+  claim if action is :eat and journey.living_plant(journey.spot) is some(plant) {
+    meals_of(after) == meals_of(before) + [before.gut.meal_from(plant)]
+  }
+
+  if action is :walk(_) {
+    cost = 5 + before.gut.weight()
+    an_hour_changes_no_meal(before, cost)
+    an_hour_changes_no_meal(before.after_hour(cost), cost)
+  } else {
+    an_hour_changes_no_meal(game.Condition { ..before, gut: journey.move(action).gut }, 3)
+    if journey.living_plant(journey.spot) is some(plant) {
+      digestion.eating_changes_no_earlier_meal(before.gut, plant)
+    }
+  }
+}
+
+proof fn an_hour_changes_no_meal(before: game.Condition, cost: Int) {
+  claim meals_of(before.after_hour(cost)) == meals_of(before)
+  claim every plant: Plant {
+    before.after_hour(cost).gut.meal_from(plant) == before.gut.meal_from(plant)
+  } by {
+    digestion.waiting_changes_no_meal(before.gut, plant)
+  }
+}
