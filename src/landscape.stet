@@ -1,4 +1,6 @@
 // Generates a floodplain from a seed.
+part proofs/landscape
+
 import random { Rng }
 import shading
 import vectors { Vec2 }
@@ -6,6 +8,7 @@ import ./floodplain {
   Direction, Floodplain, Ground, Spot, Stream, all_spots, forest_edge, height, start,
 }
 import ./plants { Plant }
+import ./routes { can_reach, is_open }
 import ./stones { Rock, Stone, fresh_edge }
 
 const first_stream = 11
@@ -20,14 +23,22 @@ const nearest_bar = 8
 const farthest_bar = 17
 
 pub fn generate(seed: Int) -> Floodplain {
+  // There's a way across.
+  claim any spot: Spot {
+    spot.x == forest_edge and result.tile(spot).ground is :forest and can_reach(result, spot)
+  }
+
   var rng = random.new(seed), plain = Floodplain.new()
   lay_ground(edit plain, edit rng)
-  clear_trail(edit plain, edit rng)
+  trail = clear_trail(edit plain, edit rng)
   for number, rock in stream_rocks(edit rng) {
+    invariant trail.crosses(plain) and has_forest(plain)
+
     dig_stream(edit plain, edit rng, rock, first_stream + number * stream_spacing)
   }
 
   grow_plants(edit plain, edit rng)
+  proof reaches_forest(plain, trail)
   plain
 }
 
@@ -47,9 +58,14 @@ fn eastness(spot: Spot) -> F64 { F64(spot.x) / F64(forest_edge) }
 
 // The plain gets drier toward the east.
 fn lay_ground(edit plain: Floodplain, edit rng: Rng) {
+  proved require has_forest(plain)
+  claim has_forest(plain)
+
   wetness = Field.new(edit rng, 5.0)
   thorns = Field.new(edit rng, 3.0)
   for spot in all_spots() {
+    invariant has_forest(plain)
+
     if spot.x >= forest_edge { continue }
     wet = wetness.at(spot.x, spot.y) - 0.15 * eastness(spot)
     plain.tile(spot).ground = if wet > 0.82 {
@@ -67,23 +83,44 @@ fn lay_ground(edit plain: Floodplain, edit rng: Rng) {
 }
 
 // Makes sure of one way across. It also leads to every streambed, since it has to ford them all.
-fn clear_trail(edit plain: Floodplain, edit rng: Rng) {
+fn clear_trail(edit plain: Floodplain, edit rng: Rng) -> ProofOnly<Trail> {
+  proved require has_forest(plain)
+  claim has_forest(plain) and result.crosses(plain)
+
   var y = start.y
+  spec var trail = Trail { rows: [start.y] }
   for x in start.x..forest_edge {
+    invariant has_forest(plain) and trail.is_clear(plain)
+    invariant start.x + trail.rows.size - 1 == x and trail.rows.last() == y
+
     next_y = (y + rng.between(-1, 1)).clamp(0, height - 1)
-    for row in [y, next_y] {
+    spec before = plain
+    for done, row in [y, next_y] {
+      invariant has_forest(plain)
+      invariant every spot: Spot {
+        if is_open(before, spot) { is_open(plain, spot) }
+      }
+
+      invariant if done > 0 { is_open(plain, Spot { x, y }) }
+      invariant if done > 1 { is_open(plain, Spot { x, y: next_y }) }
+
       edit tile = plain.tile(Spot { x, y: row })
       if tile.ground is :pool { tile.ground = :mud }
       if tile.ground is :thicket { tile.ground = :meadow }
     }
 
     y = next_y
+    spec trail = Trail { rows: trail.rows + [y] }
   }
+
+  proof_only(trail)
 }
 
 // What lies in each stream, from west to east. The first always has sandstone to get her started,
 // and each pair after that has one stream with good stones.
 fn stream_rocks(edit rng: Rng) -> List<Rock> {
+  claim result.size == 6
+
   var good: List<Rock> = [:quartz, :granite], poor: List<Rock> = [:mudstone, :sandstone]
   rng.shuffle(edit good)
   rng.shuffle(edit poor)
@@ -98,6 +135,11 @@ fn stream_rocks(edit rng: Rng) -> List<Rock> {
 }
 
 fn dig_stream(edit plain: Floodplain, edit rng: Rng, rock: Rock, middle: Int) {
+  proved require start.x + meander < middle <= forest_edge - meander - stream_width
+  claim every spot: Spot {
+    plain.tile(spot) == (old plain).tile(spot) or (spot.x < forest_edge and is_open(plain, spot))
+  }
+
   bends = Field.new(edit rng, 8.0)
   course = List.filled_by(
     height,
@@ -135,6 +177,12 @@ fn stone_for(edit rng: Rng, rock: Rock, ground: Ground) -> Stone? {
 
 // Plants grow in groves, with bare stretches between them.
 fn grow_plants(edit plain: Floodplain, edit rng: Rng) {
+  claim plain.streams == old plain.streams
+  claim every spot: Spot {
+    plain.tile(spot).ground == (old plain).tile(spot).ground
+      and plain.tile(spot).stones == (old plain).tile(spot).stones
+  }
+
   groves = Field.new(edit rng, 6.0)
   for spot in all_spots() {
     ground = plain.tile(spot).ground
