@@ -1,11 +1,11 @@
 // Generates a floodplain from a seed.
-part proofs/landscape
+part landscape_rules, proofs/landscape
 
 import random { Rng }
 import shading
 import vectors { Vec2 }
 import ./floodplain {
-  Direction, Floodplain, Ground, Spot, Stream, all_spots, forest_edge, height, start,
+  Direction, Floodplain, Ground, Spot, Stream, Tile, all_spots, forest_edge, height, start,
 }
 import ./plants { Plant }
 import ./routes { can_reach, is_open }
@@ -28,17 +28,51 @@ pub fn generate(seed: Int) -> Floodplain {
     spot.x == forest_edge and result.tile(spot).ground is :forest and can_reach(result, spot)
   }
 
+  // She can reach all of every streambed, and stones lie nowhere else.
+  claim every spot: Spot {
+    if result.tile(spot).ground is :stream | :gravel { can_reach(result, spot) }
+  }
+
+  claim every spot: Spot {
+    every stone in result.tile(spot).stones { belongs_at(result, spot, stone) }
+  }
+
+  // There are good stones, at the bars that the map is drawn from.
+  claim is_fair_mix(result.streams.map(stream => stream.rock))
+  claim every stream in result.streams { keeps_its_word(result, stream) }
+
   var rng = random.new(seed), plain = Floodplain.new()
   lay_ground(edit plain, edit rng)
   trail = clear_trail(edit plain, edit rng)
-  for number, rock in stream_rocks(edit rng) {
-    invariant trail.crosses(plain) and has_forest(plain)
+  rocks = stream_rocks(edit rng)
+  for number, rock in rocks {
+    invariant trail.crosses(plain) and has_forest(plain) and has_streams(plain)
+    invariant plain.streams.size == number
+      and every at in 0..number { plain.streams[at].rock == rocks[at] }
 
     dig_stream(edit plain, edit rng, rock, first_stream + number * stream_spacing)
   }
 
   grow_plants(edit plain, edit rng)
+  prove trail.crosses(plain) and has_forest(plain) and has_streams(plain)
+  prove plain.streams.map(stream => stream.rock) == rocks
   proof reaches_forest(plain, trail)
+  prove every spot: Spot {
+    if plain.tile(spot).ground is :stream | :gravel { can_reach(plain, spot) }
+  } by {
+    reaches_bed(plain, trail, spot)
+  }
+
+  prove every spot: Spot {
+    every stone in plain.tile(spot).stones { belongs_at(plain, spot, stone) }
+  } by {
+    stones_lie_in_beds(plain, spot)
+  }
+
+  prove every number in 0..6 { keeps_its_word(plain, plain.streams[number]) } by {
+    bars_have_stones(plain, trail, number)
+  }
+
   plain
 }
 
@@ -58,13 +92,13 @@ fn eastness(spot: Spot) -> F64 { F64(spot.x) / F64(forest_edge) }
 
 // The plain gets drier toward the east.
 fn lay_ground(edit plain: Floodplain, edit rng: Rng) {
-  proved require has_forest(plain)
-  claim has_forest(plain)
+  proved require has_forest(plain) and is_undug(plain)
+  claim has_forest(plain) and is_undug(plain)
 
   wetness = Field.new(edit rng, 5.0)
   thorns = Field.new(edit rng, 3.0)
   for spot in all_spots() {
-    invariant has_forest(plain)
+    invariant has_forest(plain) and is_undug(plain)
 
     if spot.x >= forest_edge { continue }
     wet = wetness.at(spot.x, spot.y) - 0.15 * eastness(spot)
@@ -84,19 +118,19 @@ fn lay_ground(edit plain: Floodplain, edit rng: Rng) {
 
 // Makes sure of one way across. It also leads to every streambed, since it has to ford them all.
 fn clear_trail(edit plain: Floodplain, edit rng: Rng) -> ProofOnly<Trail> {
-  proved require has_forest(plain)
-  claim has_forest(plain) and result.crosses(plain)
+  proved require has_forest(plain) and is_undug(plain)
+  claim has_forest(plain) and is_undug(plain) and result.crosses(plain)
 
   var y = start.y
   spec var trail = Trail { rows: [start.y] }
   for x in start.x..forest_edge {
-    invariant has_forest(plain) and trail.is_clear(plain)
+    invariant has_forest(plain) and is_undug(plain) and trail.is_clear(plain)
     invariant start.x + trail.rows.size - 1 == x and trail.rows.last() == y
 
     next_y = (y + rng.between(-1, 1)).clamp(0, height - 1)
     spec before = plain
     for done, row in [y, next_y] {
-      invariant has_forest(plain)
+      invariant has_forest(plain) and is_undug(plain)
       invariant every spot: Spot {
         if is_open(before, spot) { is_open(plain, spot) }
       }
@@ -119,7 +153,7 @@ fn clear_trail(edit plain: Floodplain, edit rng: Rng) -> ProofOnly<Trail> {
 // What lies in each stream, from west to east. The first always has sandstone to get her started,
 // and each pair after that has one stream with good stones.
 fn stream_rocks(edit rng: Rng) -> List<Rock> {
-  claim result.size == 6
+  claim is_fair_mix(result)
 
   var good: List<Rock> = [:quartz, :granite], poor: List<Rock> = [:mudstone, :sandstone]
   rng.shuffle(edit good)
@@ -136,9 +170,23 @@ fn stream_rocks(edit rng: Rng) -> List<Rock> {
 
 fn dig_stream(edit plain: Floodplain, edit rng: Rng, rock: Rock, middle: Int) {
   proved require start.x + meander < middle <= forest_edge - meander - stream_width
-  claim every spot: Spot {
-    plain.tile(spot) == (old plain).tile(spot) or (spot.x < forest_edge and is_open(plain, spot))
+  proved require every spot: Spot {
+    if spot.x >= middle - meander { plain.tile(spot).stones.is_empty() }
   }
+
+  claim plain.streams.size == old plain.streams.size + 1
+    and (old plain.streams).is_prefix_of(plain.streams)
+  claim plain.streams.last() is some(stream)
+    and stream.rock == rock
+    and has_course(stream, middle)
+    and has_fitting_bar(stream)
+    and every spot: Spot {
+      if is_in_bed(stream, spot) {
+        is_bed(plain.tile(spot), rock, is_on_bar(stream, spot))
+      } else {
+        plain.tile(spot) == (old plain).tile(spot)
+      }
+    }
 
   bends = Field.new(edit rng, 8.0)
   course = List.filled_by(
@@ -149,18 +197,35 @@ fn dig_stream(edit plain: Floodplain, edit rng: Rng, rock: Rock, middle: Int) {
   side = if rng.chance(0.5) { 1 } else { -1 }
   bar_row = start.y + side * rng.between(nearest_bar, farthest_bar)
 
+  bar = if rock.is_good() { Spot { x: course[bar_row], y: bar_row } } else { none }
+  spec dug = Stream { rock, course, bar }
   for y, west in course {
+    invariant every spot: Spot {
+      if is_in_bed(dug, spot) and spot.y < y {
+        is_bed(plain.tile(spot), rock, is_on_bar(dug, spot))
+      } else {
+        plain.tile(spot) == (old plain).tile(spot)
+      }
+    }
+
     // Each row reaches to where the next begins, so that she can wade the whole length.
     next_west = course[min(y + 1, height - 1)]
     ground: Ground = if rock.is_good() and (y - bar_row).abs() <= 1 { :gravel } else { :stream }
     for x in min(west, next_west)..max(west, next_west) + stream_width {
+      invariant every spot: Spot {
+        if is_in_bed(dug, spot) and (spot.y < y or (spot.y == y and spot.x < x)) {
+          is_bed(plain.tile(spot), rock, is_on_bar(dug, spot))
+        } else {
+          plain.tile(spot) == (old plain).tile(spot)
+        }
+      }
+
       edit tile = plain.tile(Spot { x, y })
       tile.ground = ground
       if stone_for(edit rng, rock, ground) is some(stone) { tile.stones.push(stone) }
     }
   }
 
-  bar = if rock.is_good() { Spot { x: course[bar_row], y: bar_row } } else { none }
   plain.streams.push(Stream { rock, course, bar })
 }
 
