@@ -1,20 +1,13 @@
 // What the screen promises about food, set beside what happens when her gut is really churned.
 // Nothing here calls the forecast.
-import extra/term_ui as ui
 import extra/tui { Color, Frame }
 import ./app { App }
 import ./floodplain { Floodplain, Spot, start }
 import ./gut { Gut }
 import ./looks
 import ./plants { Plant }
+import ./screens { frame_after }
 import ./stones { Rock, Stone }
-import ./view
-
-fn frame_after(edit state: App, keys: Str) -> Frame {
-  var session = ui.Session.new((80, 24))
-  session.send_keys(keys, uses_alt: false)
-  session.render((edit provider) => with ui.View = edit provider { view.show(edit state) })
-}
 
 // The color of the first place where the screen shows this text.
 fn color_of(frame: Frame, text: Str) -> Color? {

@@ -1,0 +1,96 @@
+// The maps have to show the land as it is, since the player plans her way by them.
+import extra/tui { Frame, Run }
+import ./app { App }
+import ./floodplain { Spot, spot_at }
+import ./looks
+import ./screens { frame_after }
+
+// The screen by rows, with a Run for each character.
+fn cells_of(frame: Frame) -> List<List<Run>> {
+  frame.runs().map(row => row.flat_map(run => run.text.char_list()
+    .map(char => Run { text: "{char}", style: run.style })))
+}
+
+fn text_of(cells: [Run]) -> Text { cells.map(cell => cell.text).join("") }
+
+// Somewhere east of the start, after some 80 hours, with the drought in sight behind her.
+fn well_under_way(seed: Int) -> App {
+  var state = App.new(seed)
+  _ = frame_after(edit state, "dwds".repeat(6))
+  while state.journey.hour < 76 { _ = frame_after(edit state, " ") }
+  expect state.mode is :roaming
+  state
+}
+
+test "each tile around her shows its own plant, stone or ground, and whether it's dry" {
+  var state = well_under_way(each(0..10))
+  journey = state.journey
+  rows = cells_of(frame_after(edit state, ""))[2..17].map(row => copy row[..48])
+  her_row = rows.find_where(row => row.any(cell => cell.text == "@")) else panic("she's in view")
+  her_column = (rows[her_row].find_where(cell => cell.text == "@") else panic("she's here")) / 2
+
+  for row, cells in rows {
+    for column in 0..24 {
+      spot = spot_at(journey.spot.x + column - her_column, journey.spot.y + row - her_row)
+        else panic("the map goes off the plain")
+      if spot == journey.spot { continue }
+      tile = journey.plain.tile(spot)
+      ground = looks.ground_look(tile.ground)
+      is_dry = journey.hour >= 66 + 2 * spot.x
+      shown = text_of(cells[2 * column..2 * column + 2])
+      expect cells[2 * column].style.background
+        == if is_dry { looks.parched } else { ground.background }
+      if tile.plant is some(plant) and not is_dry {
+        expect shown == looks.plant_symbol(plant)
+      } else if tile.stones is [stone] {
+        expect shown == looks.rock_symbol(stone.rock)
+      } else {
+        expect ground.marks.has(shown)
+      }
+    }
+  }
+}
+
+test "the cursor marks the spot that's being inspected" {
+  var state = App.on(floodplain.Floodplain.new(), 1)
+  rows = cells_of(frame_after(edit state, "iddw"))
+  row = rows.find_where(cells => cells.any(cell => cell.style == looks.cursor_style))
+    else panic("there's a cursor")
+  expect rows[row].find_where(cell => cell.style == looks.cursor_style) == 2 * 4
+  expect text_of(rows[row + 1][2 * 2..2 * 3]) == "~@"
+}
+
+// On a screen of this size, a cell of the whole map is one tile.
+const roomy = (140, 43)
+
+test "the whole map has her, each gravel bar and each stream where they really are" {
+  var state = well_under_way(each(0..10))
+  journey = state.journey
+  rows = copy cells_of(frame_after(edit state, "m", roomy))[1..]
+  expect rows[journey.spot.y][journey.spot.x].text == "@"
+  for stream in journey.plain.streams {
+    symbol = looks.rock_symbol(stream.rock)
+    if stream.bar is some(bar) {
+      expect text_of(rows[bar.y][bar.x..]).starts_with("{symbol}{stream.rock.name}")
+    } else {
+      expect rows[3][stream.course[3]].text == symbol.trim()
+    }
+
+    expect rows[0][stream.course[0]].text == "~"
+  }
+}
+
+test "a small screen shows the bars in the same places, scaled down" {
+  var state = App.new(each(0..10))
+  rows = copy cells_of(frame_after(edit state, "m"))[1..]
+  for stream in state.journey.plain.streams {
+    bar = stream.bar else continue
+    expect text_of(rows[bar.y / 2][5 + bar.x / 2..]).starts_with(looks.rock_symbol(stream.rock))
+  }
+}
+
+test "the strip at the top has the drought, her and the forest" {
+  var state = App.on(floodplain.Floodplain.new(), 1)
+  strip = cells_of(frame_after(edit state, "{"d".repeat(10)}{" ".repeat(60)}", roomy))[1]
+  expect text_of(strip) == "{"▒".repeat(3)}{"·".repeat(9)}@{"·".repeat(123)}{"▲".repeat(4)}"
+}
