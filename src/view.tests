@@ -1,7 +1,7 @@
 // A Session runs the view with no terminal.
-import ./floodplain { Floodplain, Spot, Tile, start }
+import ./floodplain { Floodplain, Spot, Stream, Tile, start }
 import ./landscape
-import ./stones { Stone }
+import ./stones { Rock, Stone }
 
 const right = "\x1b[C"
 
@@ -134,4 +134,81 @@ test "a screen of any size can be drawn" (columns: u8, rows: u8) {
   var state = App.new(1)
   expect screen_of(edit state, each("", "m", "?"), (Int(columns), Int(rows))).lines().size
     <= max(rows, 1)
+}
+
+test "the top line follows her energy and the days" {
+  expect screen_after(" ".repeat(23)).contains("Day 1/14   Energy ━━━━━━━━━────── 331 ")
+  expect screen_after(" ".repeat(24)).contains("Day 2/14   Energy ━━━━━━━━━────── 328 ")
+}
+
+test "each key for a direction walks that way" {
+  (keys, dx, dy) = each(
+    (["\x1b[A", "w", "k"], 0, -1),
+    (["\x1b[B", "s", "j"], 0, 1),
+    (["\x1b[D", "a", "h"], -1, 0),
+    ([right, "d", "l"], 1, 0),
+  )
+  var state = picnic()
+  _ = screen_of(edit state, keys[each(0..3)])
+  expect state.journey.spot == Spot { x: start.x + dx, y: start.y + dy }
+}
+
+test "no key that's pressed in the help, the map, inspecting or the question costs her anything" {
+  var state = picnic()
+  _ = screen_of(edit state, "g")
+  before = copy state.journey
+  keys = "wasdegci\t\rm ?qyn\x1b"
+  at = each(0..keys.size)
+  _ = screen_of(edit state, "{each("?", "m", "i", "q")}{keys[at..at + 1]}")
+  expect state.journey == before
+}
+
+test "inspecting gives a worn stone's real grind, and the hours of a step" {
+  expect screen_after("eg").contains("dull mudstone, at her feet")
+  expect screen_after("eg").contains("Adds 1 to her grind, and 1 to the cost")
+  expect screen_after("w").contains("A step takes 1 hour.")
+  expect screen_after("id").contains("She can't get through.")
+
+  var land = Floodplain.new()
+  land.tile(start).ground = :mud
+  var state = App.on(land, 1)
+  expect screen_of(edit state, "").contains("A step takes 2 hours.")
+}
+
+test "she's pointed to the next gravel bar, until she has left it well behind" {
+  var land = Floodplain.new()
+  for (rock, x, y) in [(Rock.quartz, 5, 10), (:granite, 20, 32)] {
+    land.streams.push(Stream { rock, course: List.filled(41, x), bar: Spot { x, y } })
+  }
+
+  var state = App.on(land, 1)
+  expect screen_of(edit state, "").contains("Gravel bar with quartz: 3 east, 10 north.")
+  expect screen_of(edit state, "d".repeat(9)).contains("Gravel bar with quartz: 6 west, 10 north.")
+  expect screen_of(edit state, "d").contains("Gravel bar with granite: 8 east, 12 south.")
+  expect screen_of(edit state, "d".repeat(15)).contains("There are no more gravel bars ahead.")
+}
+
+// She has two fresh granites, and cycads grow all the way to the forest.
+fn at_a_feast() -> App {
+  var land = Floodplain.new()
+  for x in start.x..forest_edge { land.tile(Spot { ..start, x }).plant = :cycad }
+  land.tile(start).stones = List.filled(2, Stone { rock: :granite, edge: 1000 })
+  var state = App.on(land, 1)
+  _ = screen_of(edit state, "gg")
+  state
+}
+
+test "she says how much room she lacks, and how much of a meal was wasted" {
+  var state = at_a_feast()
+  expect screen_of(edit state, "edede").contains("That needs 3 room.")
+
+  // She has 400 less 2 steps at 11 and 10 other hours at 3 when the first 300 come.
+  expect screen_of(edit state, " ".repeat(6)).contains("+300 energy. She's too full for 48 of it.")
+}
+
+test "a well-fed dawdler is too late" {
+  var state = at_a_feast()
+  _ = screen_of(edit state, "{"ddddde      ".repeat(15)}{" ".repeat(160)}")
+  expect state.journey.hour == 336 and state.journey.energy > 0
+  expect screen_of(edit state, "").contains("Too late")
 }
