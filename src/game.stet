@@ -124,16 +124,16 @@ pub fn Game.act(edit self, action: Action) {
   claim if (old self).refusal(action) is some(reason) { fails reason } else { succeeds }
 
   // What she swallows is what left the ground, and the rest of the land stays as it was.
-  claim if succeeds {
-    spec move = (old self).move(action)
-    @spot == move.spot
-      and @plain.tile(old @spot).plant == move.plant_left
-      and @plain.tile(old @spot).stones == move.stones_left
-      and differs_only_at(old @plain, @plain, old @spot)
-  }
+  claim if succeeds { has_moved(old self, self, action) }
 
   // Her gut churns once for each hour that passes, and each hour costs what the rules say.
   claim if succeeds { @condition() == (old self).condition_after(action) }
+
+  // Whatever those rules say, no action is free, and she gets no energy without a meal.
+  claim if succeeds { old @hour < @hour <= old @hour + 2 }
+  claim if succeeds and meals_in(@history).size == meals_in(old @history).size {
+    @energy < old @energy
+  }
 
   if @ending() is not none { fail Refusal.journey_is_over }
   match action {
@@ -150,6 +150,8 @@ pub fn Game.act(edit self, action: Action) {
 
 fn Game.walk(edit self, direction: Direction) {
   proved require @ending() is none
+  claim if (old self).refusal(:walk(direction)) is some(reason) { fails reason } else { succeeds }
+  claim if succeeds { has_moved(old self, self, :walk(direction)) }
   claim if succeeds {
     @condition() == (old self).condition().after_step(@plain.tile(@spot).ground)
   }
@@ -174,6 +176,9 @@ fn Game.walk(edit self, direction: Direction) {
 }
 
 fn Game.eat(edit self) {
+  proved require @ending() is none
+  claim if (old self).refusal(:eat) is some(reason) { fails reason } else { succeeds }
+  claim if succeeds { has_moved(old self, self, :eat) }
   claim if succeeds { @condition() == (old self).condition_before_time(:eat) }
 
   plant = @plant_at(@spot) else fail Refusal.no_plant_here
@@ -183,6 +188,9 @@ fn Game.eat(edit self) {
 }
 
 fn Game.gulp(edit self) {
+  proved require @ending() is none
+  claim if (old self).refusal(:gulp) is some(reason) { fails reason } else { succeeds }
+  claim if succeeds { has_moved(old self, self, :gulp) }
   claim if succeeds { @condition() == (old self).condition_before_time(:gulp) }
 
   at = @find_best_stone(@spot) else fail Refusal.no_stone_here
@@ -194,6 +202,9 @@ fn Game.gulp(edit self) {
 
 // The stone lands at her feet, as worn as it was.
 fn Game.cough(edit self, at: Int) {
+  proved require @ending() is none
+  claim if (old self).refusal(:cough(at)) is some(reason) { fails reason } else { succeeds }
+  claim if succeeds { has_moved(old self, self, :cough(at)) }
   claim if succeeds { @condition() == (old self).condition_before_time(:cough(at)) }
 
   stone = @stomach.cough_up(at) else fail Refusal.not_a_stone

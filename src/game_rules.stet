@@ -113,9 +113,16 @@ pub spec fn Game.condition_after(self, action: Action) -> Condition {
   @condition_before_time(action).after_hour(3)
 }
 
-// The land is as it was, but for the plant and the stones at this spot.
-spec fn differs_only_at(before: Floodplain, after: Floodplain, spot: Spot) -> Bool {
-  after.streams == before.streams
-    and after.tile(spot).ground == before.tile(spot).ground
-    and every other: Spot { other == spot or after.tile(other) == before.tile(other) }
+// She and the land are as the move leaves them. Only the tile that she stood on can have changed.
+spec fn has_moved(before: Game, after: Game, action: Action) -> Bool {
+  move = before.move(action)
+  tile = after.plain.tile(before.spot)
+  after.spot == move.spot
+    and tile.plant == move.plant_left
+    and tile.stones == move.stones_left
+    and tile.ground == before.underfoot().ground
+    and after.plain.streams == before.plain.streams
+    and every other: Spot {
+      other == before.spot or after.plain.tile(other) == before.plain.tile(other)
+    }
 }
