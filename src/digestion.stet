@@ -115,7 +115,6 @@ pub proof fn eating_changes_no_earlier_meal(gut: Contents, plant: Plant) {
 
   if not gut.foods.is_empty() {
     prove gut.with_plant(plant).after_hour() == gut.after_hour().with_plant(plant)
-    prove gut.with_plant(plant).leaving() == gut.leaving()
     eating_changes_no_earlier_meal(gut.after_hour(), plant)
   }
 }
@@ -126,6 +125,5 @@ pub proof fn waiting_changes_no_meal(gut: Contents, plant: Plant) {
 
   if not gut.foods.is_empty() {
     prove gut.with_plant(plant).after_hour() == gut.after_hour().with_plant(plant)
-    prove gut.with_plant(plant).leaving() == gut.leaving()
   }
 }

@@ -144,7 +144,6 @@ pub fn Game.act(edit self, action: Action) {
     :cough(at) => @cough(at)
   }
 
-  prove @condition() == (old self).condition_before_time(action)
   @pass_hour(resting_cost)
 }
 

@@ -54,8 +54,6 @@ pub fn generate(seed: Int) -> Floodplain {
   }
 
   grow_plants(edit plain, edit rng)
-  prove trail.crosses(plain) and has_forest(plain) and has_streams(plain)
-  prove plain.streams.map(stream => stream.rock) == rocks
   proof reaches_forest(plain, trail)
   prove every spot: Spot {
     if plain.tile(spot).ground is :stream | :gravel { can_reach(plain, spot) }
@@ -98,8 +96,6 @@ fn lay_ground(edit plain: Floodplain, edit rng: Rng) {
   wetness = Field.new(edit rng, 5.0)
   thorns = Field.new(edit rng, 3.0)
   for spot in all_spots() {
-    invariant has_forest(plain) and is_undug(plain)
-
     if spot.x >= forest_edge { continue }
     wet = wetness.at(spot.x, spot.y) - 0.15 * eastness(spot)
     plain.tile(spot).ground = if wet > 0.82 {
@@ -124,6 +120,7 @@ fn clear_trail(edit plain: Floodplain, edit rng: Rng) -> ProofOnly<Trail> {
   var y = start.y
   spec var trail = Trail { rows: [start.y] }
   for x in start.x..forest_edge {
+    // The trail is open as far as this column.
     invariant has_forest(plain) and is_undug(plain) and trail.is_clear(plain)
     invariant start.x + trail.rows.size - 1 == x and trail.rows.last() == y
 
@@ -200,14 +197,6 @@ fn dig_stream(edit plain: Floodplain, edit rng: Rng, rock: Rock, middle: Int) {
   bar = if rock.is_good() { Spot { x: course[bar_row], y: bar_row } } else { none }
   spec dug = Stream { rock, course, bar }
   for y, west in course {
-    invariant every spot: Spot {
-      if is_in_bed(dug, spot) and spot.y < y {
-        is_bed(plain.tile(spot), rock, is_on_bar(dug, spot))
-      } else {
-        plain.tile(spot) == (old plain).tile(spot)
-      }
-    }
-
     // Each row reaches to where the next begins, so that she can wade the whole length.
     next_west = course[min(y + 1, height - 1)]
     ground: Ground = if rock.is_good() and (y - bar_row).abs() <= 1 { :gravel } else { :stream }

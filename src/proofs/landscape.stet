@@ -44,6 +44,8 @@ proof fn walks_trail(plain: Floodplain, trail: Trail, at: Int) {
     routes.reaches_start(plain)
   } else {
     walks_trail(plain, trail, at - 1)
+
+    // She steps to the new row, and then east.
     turn = Spot { x: start.x + at - 1, y: trail.rows[at] }
     routes.reaches_next(plain, Spot { ..turn, y: trail.rows[at - 1] }, turn)
     routes.reaches_next(plain, turn, Spot { ..turn, x: start.x + at })
@@ -138,9 +140,10 @@ proof fn wades_along(plain: Floodplain, stream: Stream, from: Spot, to: Spot) {
   if from.y == to.y {
     wades_across(plain, stream, from, to)
   } else {
-    // Two rows share the column where the southern one begins.
     y = if from.y < to.y { from.y + 1 } else { from.y - 1 }
     x = stream.course[max(y, from.y)]
+
+    // She wades to the column where the southern row begins, since both rows have that one.
     wades_across(plain, stream, from, Spot { x, y: from.y })
     routes.reaches_next(plain, Spot { x, y: from.y }, Spot { x, y })
     wades_along(plain, stream, Spot { x, y }, to)
@@ -162,6 +165,7 @@ proof fn fords(plain: Floodplain, trail: Trail, stream: Stream, at: Int, goal: S
   } else if x + 1 == stream.course[next_y] {
     wades_along(plain, stream, Spot { x: x + 1, y: next_y }, goal)
   } else {
+    // The stream has bent to her west, so the northern of the two rows spans her column.
     wades_along(plain, stream, Spot { x, y: min(y, next_y) }, goal)
   }
 }
@@ -170,13 +174,7 @@ proof fn reaches_bed(plain: Floodplain, trail: Trail, spot: Spot) {
   require trail.crosses(plain), has_forest(plain), has_streams(plain), plain.streams.size == 6
   claim if plain.tile(spot).ground is :stream | :gravel { can_reach(plain, spot) }
 
-  if stream_over(plain, spot) is some(stream) {
-    prove every other: Spot {
-      if is_in_bed(stream, other) { stream_over(plain, other) == stream }
-    }
-
-    fords(plain, trail, stream, 0, spot)
-  }
+  if stream_over(plain, spot) is some(stream) { fords(plain, trail, stream, 0, spot) }
 }
 
 proof fn stones_lie_in_beds(plain: Floodplain, spot: Spot) {
@@ -193,8 +191,5 @@ proof fn bars_have_stones(plain: Floodplain, trail: Trail, number: Int) {
   claim keeps_its_word(plain, plain.streams[number])
 
   stream = plain.streams[number]
-  if stream.bar is some(bar) {
-    prove stream_over(plain, bar) == stream
-    reaches_bed(plain, trail, bar)
-  }
+  if stream.bar is some(bar) { reaches_bed(plain, trail, bar) }
 }
