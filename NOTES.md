@@ -15,7 +15,7 @@
 
 ## Other rules
 - Time passes only when she acts. Eating, gulping, coughing and resting each take an hour and 3 energy. Inspecting, the map and the help are free.
-- A step takes an hour, or two into mud or a stream. Each of those hours costs 5 energy plus the weight of her stones. Food weighs nothing.
+- A step takes an hour, or two into mud or a stream. Each of those hours costs 5 energy plus the weight of her stones. Food weighs nothing. If the first of two hours ends her journey, the second isn't spent.
 - She can't enter deep pools or thorn thickets.
 - She starts with 400 energy and an empty gut. She can store 600, and the part of a meal that's over that is wasted.
 - She starves when her energy reaches 0, even with food in her gut. A meal that leaves in that same hour saves her.
@@ -23,6 +23,7 @@
 - The drought spreads from the west, a column every two hours, and reaches the forest as her time runs out. It withers every plant that it passes, but leaves the stones and doesn't hurt her.
 - Each kind of plant is ground for a fixed number of hours, however good her stones are. Her bare stomach gives 2 grinding an hour, which is enough for moss.
 - Every stone wears in each hour of grinding, by the plant's grit and its own softness, even if fewer stones would have done the job.
+- The hours that inspecting gives suppose that she eats the plant as soon as it fits, and leave out the walk to it. The energy is the meal's whole yield, even if she'll be too full to store it.
 - Plants don't grow back.
 - A stone that she coughs up lands at her feet, and can be swallowed again. Food can't be coughed up.
 - There are six streams. The first has sandstone, and two or three of the others have a gravel bar of quartz or granite. The map shows them all from the start.

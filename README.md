@@ -23,18 +23,37 @@ It needs a UTF-8 terminal of at least 80 by 24, and shows more of the land in a 
 A plant's color shows how well her present stones would grind it, from green to red, and inspecting it gives the exact energy. Swallow two or three sandstones at the first stream, and then look at the map for quartz or granite. Keep some food in her gut for the bare stretches, and cough up a stone once it grinds too little for its weight.
 
 ## What's proved
+The claims compare the code with rules that are written apart from it, in src/digestion.stet, src/game_rules.stet, src/landscape_rules.stet and src/routes.stet. Both read the same tables of plants and rocks, so no proof says that the numbers in those are right.
+
+**Her gut**
 - Stones and food never take more than her stomach's 12 units of room, and the gut accepts whatever fits.
-- Food joins the back of the queue, and only the oldest is ground or leaves. Coughing up a stone disturbs nothing else in the gut.
+- All that she has eaten has left her gut or is still in it, in the order that she ate it. Only the oldest food is ground or leaves. Coughing up a stone disturbs nothing else in the gut.
 - A meal is credited with exactly the grinding that her stomach and stones gave it, hour by hour, and yields that share of the plant's energy. More grinding never yields less, and no meal yields more than the plant holds.
-- In each hour she gains just the energy of the meal that leaves, less the hour's cost, within her limits of 0 and 600. What each action costs is only tested.
-- A stone in her gut never gets rougher, and wears only while there's food to grind.
-- An action that's refused changes nothing, and every action is refused once the journey is over.
+- A stone in her gut never gets rougher, and wears only while there's food to grind, by the plant's grit and its own softness.
+
+**Her actions**
+- An action is refused just when the rules say, and for their reason. So she can't eat a withered plant, and can do nothing once the journey is over. One that's refused changes nothing.
+- What she swallows is what left the tile at her feet, and what she coughs up lands there as worn as it was. No other tile changes.
+- An accepted action takes one hour, or two for a step into mud or a stream unless the first was her last. Her gut churns once in each. In each she gains just the energy of the meal that leaves, less 3, or less 5 and her stones' weight if she's walking, within her limits of 0 and 600.
+- The journey ends just when she's in the forest, has no energy or has used her 14 days.
+
+**Inspecting**
+- The line about a living plant gives the verdict, the energy and the hours that the rules of digestion lead to, or says that her stones leave no room for it. A withered plant gets no such line. Putting that line on the screen, for the spot under the cursor, is only tested.
+- The energy comes true. She may walk and rest before she eats the plant, and walk, rest and eat afterward. If she neither gulps nor coughs, the meal that leaves in its turn is the one that was forecast (src/proofs/inspecting.stet). Nothing is promised if the plant withers or the journey ends first.
+- The hours are those that the food ahead still needs, plus the plant's own. That they come true when she has to wait for room is only tested.
+- The forecast for the meals in her gut gives each its real grinding and hour. Showing each beside the right meal is only tested.
+
+**Every floodplain**
+- There's a way on foot from the start to the forest, and to every tile of every streambed. That's about the ground alone, and not whether her time and energy would last.
+- At the start, stones lie only in streambeds, and quartz and granite only on the gravel bar of a stream that's listed with that rock.
+- There are six streams. The first is listed with sandstone, and two or three have a bar, at least 8 rows off the straight way, with a rough stone of their rock on it. Drawing them in the right places is only tested.
 
 ## What's only tested
-- What inspecting says comes true, for generated stones and meals.
-- How much each stone grinds and wears, and the effects of walking, eating, gulping and coughing, agree with a separate, plain model of the rules.
-- On 60 floodplains, she can reach the forest and every streambed, and good stones lie only on gravel bars.
+- On the screen, the gut's rows, the plants' colors and what inspecting says are set beside what her gut then really does, for generated stones and meals.
+- The maps show each tile, the drought, the bars and her where they are, on 10 floodplains.
+- The whole game agrees with a separate, plain model, on all kinds of ground, through the drought and to each ending. That also covers the place that a stone keeps among the food as the gut churns.
 - Simple automatic players can win each of the first 200 floodplains. That isn't promised for every one. Of 40, they win none without stones, and more if they detour for good ones.
-- The screens and the keys, and one whole journey in the built program.
+- Plants are tougher in the east, and a seed always gives the same floodplain.
+- The keys, the messages and the rest of the screens, that looking costs her nothing, and one whole journey in the built program.
 
-Indexes and arithmetic that aren't proved safe are checked at run time.
+The proofs are about calls that return, and don't rule out a panic. Indexes and arithmetic that aren't proved safe are checked at run time.
