@@ -63,6 +63,35 @@ test "backing out of a cough takes no time and no stone" {
   expect screen.contains("Gut 3/12") and screen.contains("334 hours left")
 }
 
+// She stands on the pile, and has gulped the other stones on her way to it.
+fn at_a_pile(swallowed: [Stone], pile: [Stone]) -> App {
+  var land = Floodplain.new()
+  for at, stone in swallowed {
+    land.tile(Spot { ..start, x: start.x + at }).stones.push(stone)
+  }
+
+  land.tile(Spot { ..start, x: start.x + swallowed.size }).stones = pile
+  var state = App.on(land, 1)
+  _ = screen_of(edit state, "gd".repeat(swallowed.size))
+  state
+}
+
+const granite = Stone { rock: :granite, edge: 1000 }
+const quartz = Stone { rock: :quartz, edge: 1000 }
+
+test "a stone that she coughs up can be swallowed again, from under one that doesn't fit" {
+  sandstone = Stone { rock: :sandstone, edge: 1000 }
+  var state = at_a_pile(List.filled(5, granite) + [quartz, sandstone], [granite])
+  expect screen_of(edit state, "cc").contains("She coughs up the rough sandstone.")
+  expect screen_of(edit state, "gjg").contains("She gulps down the rough sandstone.")
+}
+
+test "a worn granite that she coughs up doesn't keep her from the quartz that she came for" {
+  var state = at_a_pile([Stone { rock: :granite, edge: 500 }], [quartz])
+  _ = screen_of(edit state, "ccgjg")
+  expect state.journey.stomach.stones() == [quartz]
+}
+
 test "she says why she can't do something" {
   expect screen_after("dd").contains("She can't get through the deep pool.")
   expect screen_after("ee").contains("There's nothing to eat here.")
