@@ -1,4 +1,5 @@
 // A Session runs the view with no terminal.
+import extra/tui { Key }
 import ./floodplain { Floodplain, Spot, Stream, Tile, start }
 import ./landscape
 import ./stones { Rock, Stone }
@@ -90,6 +91,32 @@ test "a worn granite that she coughs up doesn't keep her from the quartz that sh
   var state = at_a_pile([Stone { rock: :granite, edge: 500 }], [quartz])
   _ = screen_of(edit state, "ccgjg")
   expect state.journey.stomach.stones() == [quartz]
+}
+
+// Each stone that she can get into her gut in her next hour, by up to `presses` keys.
+fn stones_within_reach(state: App, presses: Int) -> Set<Stone> {
+  var found = Set<Stone>()
+  if presses == 0 { return found }
+  for key in [Key.char('g'), :down] {
+    var next = copy state
+    next.press(key)
+    if next.journey.hour == state.journey.hour {
+      found.add_all(stones_within_reach(next, presses - 1))
+    } else if next.journey.history.get(state.journey.history.size) is some(:gulped(stone)) {
+      found.add(stone)
+    }
+  }
+
+  found
+}
+
+type Pile = List<Stone> where it.size <= 4
+
+test "she can swallow any stone at her feet that fits, and no other" (pile: Pile) {
+  room = each(0, 1, 2, 12)
+  state = at_a_pile(List.filled((12 - room) / 2, granite) + List.filled(room % 2, quartz), pile)
+  expect state.journey.stomach.free_room() == room
+  expect stones_within_reach(state, 5) == Set.of(pile.filter(stone => stone.rock.room <= room))
 }
 
 test "she says why she can't do something" {
