@@ -14,7 +14,7 @@ It needs a UTF-8 terminal of at least 80 by 24, and shows more of the land in a 
 |-|-|
 | arrows, `wasd` or `hjkl` | walks |
 | `e` | eats the plant at her feet |
-| `g` | gulps down the best stone at her feet |
+| `g` | gulps down the stone at her feet. If there are several, it offers the one that grinds the most. `↑` and `↓` choose another, and `g` or Enter gulps it |
 | `c` | offers her poorest stone. `↑` and `↓` choose another, and `c` or Enter coughs it up |
 | space | rests for an hour |
 | `i` or Tab | inspects the nearest plant or stone, and then the next. The arrows look anywhere |

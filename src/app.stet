@@ -16,7 +16,8 @@ pub type Mode =
   | ended(Ending)
   | overview
   | inspecting(Spot)
-  | choosing_stone(Int)  // to cough up, by its place in the queue
+  | choosing_stone(Int)      // to cough up, by its place in the queue
+  | choosing_from_pile(Int)  // to gulp, by its place in the pile at her feet
 
 pub type App {
   pub readonly seed: Int,
@@ -59,6 +60,7 @@ pub fn App.press(edit self, key: Key) {
     :overview => @mode = :roaming
     :inspecting(spot) => @press_inspecting(key, spot)
     :choosing_stone(at) => @press_choosing(key, at)
+    :choosing_from_pile(at) => @press_at_pile(key, at)
   }
 }
 
@@ -70,7 +72,7 @@ fn App.press_roaming(edit self, key: Key) {
 
   match key {
     :char('e') => @act(:eat)
-    :char('g') => @act(:gulp)
+    :char('g') => @gulp_or_offer_pile()
     :char('c') => @offer_stones()
     :char('i') | :tab => @inspect_after(@journey.spot)
     :char('m') => @mode = :overview
@@ -111,6 +113,26 @@ fn App.inspect_after(edit self, spot: Spot) {
   sights = inspect.sights(@journey)
   next = if sights.find(spot) is some(at) { (at + 1) % sights.size } else { 0 }
   @mode = :inspecting(sights.get(next) else spot)
+}
+
+fn App.pile_size(self) -> Int { @journey.plain.tile(@journey.spot).stones.size }
+
+// Where there are several stones, the player chooses, since the one that grinds the most may be too
+// large or too heavy.
+fn App.gulp_or_offer_pile(edit self) {
+  best =
+    @journey.find_best_stone(@journey.spot) else return @say([words.for_refusal(:no_stone_here)])
+  if @pile_size() == 1 { @act(:gulp(best)) } else { @mode = :choosing_from_pile(best) }
+}
+
+fn App.press_at_pile(edit self, key: Key, at: Int) {
+  if direction_for(key) is some(direction) {
+    @mode = :choosing_from_pile((at + direction.dy).floor_mod(@pile_size()))
+    return
+  }
+
+  @mode = :roaming
+  if key is :char('g') | :enter { @act(:gulp(at)) }
 }
 
 // The places of the stones in her gut's queue, each with its stone.

@@ -95,10 +95,12 @@ fn Game.best_errand(self, player: Player, hours_left: Map<Spot, Int>) -> Errand?
       errands.push(Errand { spot, action: :eat, merit: 10 * gain / (hours + 1) })
     }
 
-    if @best_stone_at(spot) is some(stone) and @wants_stone(player, stone) {
+    best = @find_best_stone(spot) else continue
+    stone = @plain.tile(spot).stones[best]
+    if @wants_stone(player, stone) {
       errands.push(Errand {
         spot,
-        action: :gulp,
+        action: :gulp(best),
         merit: 10 * (20 * stone.bite() - cost) / (hours + 1),
       })
     }

@@ -27,7 +27,7 @@ pub type Action =
   | walk(Direction)
   | rest
   | eat
-  | gulp        // the best stone at her feet
+  | gulp(Int)   // the stone at this place in the pile at her feet
   | cough(Int)  // the stone at this place in her gut's queue
 
 pub type Refusal =
@@ -99,8 +99,8 @@ pub fn Game.plant_at(self, spot: Spot) -> Plant? {
   if spot.x < @dry_columns() { none } else { @plain.tile(spot).plant }
 }
 
-// Where in the tile's pile the stone is that she would swallow there.
-fn Game.find_best_stone(self, spot: Spot) -> Int? {
+// Where in the tile's pile the stone is that grinds the most.
+pub fn Game.find_best_stone(self, spot: Spot) -> Int? {
   spec pile = @plain.tile(spot).stones
   claim (result is none) == pile.is_empty()
   claim if result is some(at) {
@@ -140,7 +140,7 @@ pub fn Game.act(edit self, action: Action) {
     :walk(direction) => return @walk(direction)
     :rest => {}
     :eat => @eat()
-    :gulp => @gulp()
+    :gulp(at) => @gulp(at)
     :cough(at) => @cough(at)
   }
 
@@ -186,14 +186,13 @@ fn Game.eat(edit self) {
   @history.push(:ate(plant))
 }
 
-fn Game.gulp(edit self) {
+fn Game.gulp(edit self, at: Int) {
   proved require @ending() is none
-  claim if (old self).refusal(:gulp) is some(reason) { fails reason } else { succeeds }
-  claim if succeeds { has_moved(old self, self, :gulp) }
-  claim if succeeds { @condition() == (old self).condition_before_time(:gulp) }
+  claim if (old self).refusal(:gulp(at)) is some(reason) { fails reason } else { succeeds }
+  claim if succeeds { has_moved(old self, self, :gulp(at)) }
+  claim if succeeds { @condition() == (old self).condition_before_time(:gulp(at)) }
 
-  at = @find_best_stone(@spot) else fail Refusal.no_stone_here
-  stone = @plain.tile(@spot).stones[at]
+  stone = @plain.tile(@spot).stones.get(at) else fail Refusal.no_stone_here
   if not @stomach.swallow_stone(stone) { fail Refusal.needs_room(stone.rock.room) }
   _ = @plain.tile(@spot).stones.remove(at)
   @history.push(:gulped(stone))

@@ -64,19 +64,20 @@ const granite = Stone { rock: :granite, edge: 1000 }
 
 test "a fern that's eaten with good stones feeds her six hours later" {
   var game = game_on([Tile { ground: :gravel, plant: :fern, stones: [granite] }])
-  game.act(:gulp)
+  game.act(:gulp(0))
   game.act(:eat)
   expect game.act(:eat) fails :no_plant_here
-  expect game.act(:gulp) fails :no_stone_here
+  expect game.act(:gulp(0)) fails :no_stone_here
   for _ in 0..4 { game.act(:rest) }
   expect game.energy == 400 - 6 * 3
   game.act(:rest)
   expect game.energy == 400 - 7 * 3 + 120
 }
 
-test "she swallows the best stone of a pile, and its weight makes walking dearer" {
+test "she swallows the chosen stone of a pile, and its weight makes walking dearer" {
   var game = game_on([Tile { ground: :gravel, stones: [quartz, granite, quartz] }])
-  game.act(:gulp)
+  expect game.find_best_stone(start) == 1
+  game.act(:gulp(1))
   expect game.stomach.stones() == [granite] and game.plain.tile(start).stones == [quartz, quartz]
   game.act(:walk(:east))
   expect game.energy == 400 - 3 - 8
@@ -85,7 +86,7 @@ test "she swallows the best stone of a pile, and its weight makes walking dearer
 test "her stones weigh on her in both hours of a step into mud or a stream" {
   ground = each(Ground.mud, Ground.stream)
   var game = game_on([Tile { ground: :gravel, stones: [granite] }, Tile { ground }])
-  game.act(:gulp)
+  game.act(:gulp(0))
   game.act(:walk(:east))
   expect (game.hour, game.energy) == (3, 400 - 3 - 2 * 8)
 }
@@ -99,7 +100,7 @@ test "she can eat a plant until the hour that the drought withers it" {
 
 test "a plant that doesn't fit stays where it grew" {
   var game = game_on([Tile { ground: :gravel, plant: :cycad, stones: List.filled(5, granite) }])
-  for _ in 0..5 { game.act(:gulp) }
+  for _ in 0..5 { game.act(:gulp(0)) }
   expect game.act(:eat) fails :needs_room(3)
   game.act(:cough(0))
   game.act(:eat)
@@ -114,6 +115,6 @@ test "energy that she can't store is reported as wasted" {
 
 test "she notices when a stone wears smooth" {
   var game = game_on([Tile { ground: :mud, plant: :fern, stones: [Stone { ..quartz, edge: 10 }] }])
-  for action in [Action.gulp, :eat, :rest, :rest] { game.act(action) }
+  for action in [Action.gulp(0), :eat, :rest, :rest] { game.act(action) }
   expect game.history.count(event => event is :wore_smooth) == 1
 }

@@ -66,7 +66,7 @@ pub spec fn Game.refusal(self, action: Action) -> Refusal? {
     } else {
       :no_plant_here
     }
-    :gulp => if @best_stone_at(@spot) is some(stone) {
+    :gulp(at) => if @underfoot().stones.get(at) is some(stone) {
       @lacks_room(stone.rock.room)
     } else {
       :no_stone_here
@@ -86,9 +86,9 @@ pub spec fn Game.move(self, action: Action) -> Move {
   match action {
     :walk(direction) => Move { ..still, spot: @spot.toward(direction) else @spot }
     :eat if plant is some(eaten) => Move { ..still, gut: gut.with_plant(eaten), plant_left: none }
-    :gulp if @find_best_stone(@spot) is some(at) => Move {
+    :gulp(at) if pile.get(at) is some(stone) => Move {
       ..still,
-      gut: gut.with_stone(pile[at]),
+      gut: gut.with_stone(stone),
       stones_left: pile.without(at),
     }
     :cough(at) if @stomach.queue.get(at) is some(:stone(stone)) => Move {

@@ -32,13 +32,7 @@ pub fn report(journey: Game, spot: Spot) -> Report {
     }
   }
 
-  if stone is some(found) {
-    return Report {
-      title: "{words.stone_name(found)}, {place}",
-      finding: stone_finding(found),
-      detail: faint("{room_note(journey.stomach, found.rock.room)} {rock_note(found.rock)}"),
-    }
-  }
+  if stone is some(found) { return stone_report(journey.stomach, found, place) }
 
   ground = journey.plain.tile(spot).ground
   going = if ground.hours is some(hours) {
@@ -57,6 +51,20 @@ pub fn report(journey: Game, spot: Spot) -> Report {
     title: "{ground.title}, {place}",
     finding: plain("{going}{drought}"),
     detail: faint(next_bar(journey)),
+  }
+}
+
+// The stone at this place in the pile at her feet.
+pub fn pile_report(journey: Game, at: Int) -> Report {
+  pile = journey.plain.tile(journey.spot).stones
+  stone_report(journey.stomach, pile[at], "{at + 1} of {pile.size} at her feet")
+}
+
+fn stone_report(stomach: Gut, stone: Stone, place: Str) -> Report {
+  Report {
+    title: "{words.stone_name(stone)}, {place}",
+    finding: stone_finding(stone),
+    detail: faint("{room_note(stomach, stone.rock.room)} {rock_note(stone.rock)}"),
   }
 }
 

@@ -6,7 +6,7 @@ import ./game { Action, Ending, Game }
 import ./plants { Plant }
 import ./stones { Rock, Stone }
 
-type Step = walk(Direction) | rest | eat | gulp | cough(u8)
+type Step = walk(Direction) | rest | eat | gulp(u8) | cough(u8)
 
 data Model {
   land: Floodplain,
@@ -95,10 +95,10 @@ fn Model.take_step(edit self, step: Step) -> Bool {
       @foods.push(plant)
       @stone_or_food.push(false)
     }
-    :gulp => {
-      best = here.stones.find_max_by(bite_of) else return false
-      if here.stones[best].rock.room > @room_left() { return false }
-      @pebbles.push(@land.tile(@at).stones.remove(best))
+    :gulp(number) => {
+      stone = here.stones.get(Int(number)) else return false
+      if stone.rock.room > @room_left() { return false }
+      @pebbles.push(@land.tile(@at).stones.remove(Int(number)))
       @stone_or_food.push(true)
     }
     :cough(number) => {
@@ -118,7 +118,7 @@ fn take_step(edit journey: Game, edit model: Model, step: Step) {
     :walk(direction) => :walk(direction)
     :rest => :rest
     :eat => :eat
-    :gulp => :gulp
+    :gulp(number) => :gulp(Int(number))
     :cough(number) => :cough(model.stone_places().get(Int(number)) else -1)
   }
 
@@ -173,7 +173,11 @@ fn careless_step(model: Model, haste: Int, edit rng: Rng) -> Step {
   match rng.below(8) {
     0..=2 => :eat
     3 => :rest
-    4 | 5 => if model.pebbles.size < 4 { :gulp } else { :cough(u8(rng.below(16))) }
+    4 | 5 => if model.pebbles.size < 4 {
+      :gulp(u8(rng.below(3)))
+    } else {
+      :cough(u8(rng.below(16)))
+    }
     else => :walk(Direction.all[rng.below(4)])
   }
 }

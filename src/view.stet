@@ -32,7 +32,7 @@ pub fn show(edit state: App) {
     :help => dialogs.help(state.seed)
     :confirming_quit => dialogs.confirm_quit()
     :ended(how) => dialogs.ending(state.journey, how, state.seed)
-    :roaming | :overview | :inspecting(_) | :choosing_stone(_) => {}
+    :roaming | :overview | :inspecting(_) | :choosing_stone(_) | :choosing_from_pile(_) => {}
   }
 }
 
@@ -43,7 +43,12 @@ fn surroundings(state: App) {
     gut_view.show(state.journey, if state.mode is :choosing_stone(at) { at } else { none })
   })
 
-  report = inspect.report(state.journey, state.focus())
+  report = if state.mode is :choosing_from_pile(at) {
+    inspect.pile_report(state.journey, at)
+  } else {
+    inspect.report(state.journey, state.focus())
+  }
+
   ui.panel(report.title, height: :fixed(4), padding: (1, 0), () => {
     ui.styled_text([report.finding], wraps: false)
     ui.styled_text([report.detail], wraps: false)
@@ -99,6 +104,11 @@ fn key_line(mode: Mode) -> List<Run> {
     ]
     :inspecting(_) => [("i", "next plant or stone"), ("←↑↓→", "look around"), ("esc", "back")]
     :choosing_stone(_) => [("↑↓", "choose a stone"), ("c", "cough it up"), ("esc", "keep them all")]
+    :choosing_from_pile(_) => [
+      ("↑↓", "choose a stone"),
+      ("g", "gulp it down"),
+      ("esc", "leave them all"),
+    ]
   }
 
   keys.flat_map(((key, meaning)) => [strong(" {key}"), faint(" {meaning} ")])

@@ -41,7 +41,7 @@ test "arrows and letters walk, and she faces the way that she last went" {
 }
 
 test "the gut lists what she swallowed in order, with what each meal will yield" {
-  screen = screen_after("geg")
+  screen = screen_after("ggeg")
   expect screen.contains("Gut 5/12") and screen.contains("Grind 21   Walking -9/hour")
   rows = ["granite   ━━━━━━ grind 18", "fern      +120 in 4h", "mudstone  ━━──── grind 1"]
   places = rows.filter_map(row => screen.find_bytes(row))
@@ -50,18 +50,31 @@ test "the gut lists what she swallowed in order, with what each meal will yield"
 
 test "a meal is announced with its grinding and its energy" {
   expect screen_after("e     ").contains("The fern is barely ground: +15 energy.")
-  expect screen_after("ge     ").contains("The fern is fully ground: +120 energy.")
+  expect screen_after("gge     ").contains("The fern is fully ground: +120 energy.")
 }
 
 test "c offers the poorest stone, and another can be chosen" {
-  expect screen_after("ggc").contains(">o  mudstone")
-  expect screen_after("ggcc").contains("She coughs up the dull mudstone.")
-  expect screen_after("ggcj\r").contains("She coughs up the rough granite.")
+  expect screen_after("gggc").contains(">o  mudstone")
+  expect screen_after("gggcc").contains("She coughs up the dull mudstone.")
+  expect screen_after("gggcj\r").contains("She coughs up the rough granite.")
 }
 
 test "backing out of a cough takes no time and no stone" {
-  screen = screen_after("ggc\x1b")
+  screen = screen_after("gggc\x1b")
   expect screen.contains("Gut 3/12") and screen.contains("334 hours left")
+}
+
+test "at a pile, g offers the stone that grinds the most, and describes each in turn" {
+  expect screen_after("g").contains("rough granite, 1 of 2 at her feet")
+  screen = screen_after(each("gj", "gk"))
+  expect screen.contains("dull mudstone, 2 of 2 at her feet") and screen.contains("Adds 1 to her")
+  expect screen_after("gj\r").contains("She gulps down the dull mudstone.")
+  expect screen_after("ggccg").contains("rough granite, 2 of 2 at her feet")
+}
+
+test "backing out of a pile takes no time and no stone" {
+  screen = screen_after("gj\x1b")
+  expect screen.contains("Gut 0/12") and screen.contains("336 hours left")
 }
 
 // She stands on the pile, and has gulped the other stones on her way to it.
@@ -129,14 +142,14 @@ test "she says why she can't do something" {
 test "the plant at her feet is judged by her present stones" {
   expect screen_after("").contains("fern and rough granite, at her feet")
   expect screen_after("").contains("Far too tough for her: 15 of its 120 energy, in 6 hours.")
-  expect screen_after("g").contains("She can handle it: 120 of its 120 energy, in 6 hours.")
+  expect screen_after("gg").contains("She can handle it: 120 of its 120 energy, in 6 hours.")
 }
 
 test "what inspecting says about a plant is what she gets" {
-  screen = screen_after("gi")
+  screen = screen_after("ggi")
   expect screen.contains("cycad, 1 east") and screen.contains("335 hours left")
   expect screen.contains("Too tough for her stones: 166 of its 300 energy, in 10 hours.")
-  expect screen_after("gde{" ".repeat(9)}").contains("The cycad is poorly ground: +166 energy.")
+  expect screen_after("ggde{" ".repeat(9)}").contains("The cycad is poorly ground: +166 energy.")
 }
 
 test "inspecting goes around the nearest things, or anywhere with the arrows" {
@@ -155,7 +168,7 @@ test "the map names every gravel bar, and looking at it takes no time" {
 }
 
 test "the help and the keys fit on a screen of 80 by 24" {
-  expect not screen_after(each("", "?", "m", "i", "gc")).contains("…")
+  expect not screen_after(each("", "?", "m", "i", "g", "ggc")).contains("…")
   expect screen_after("?").contains("She can't chew")
 }
 
@@ -170,7 +183,7 @@ test "quitting a journey that has begun takes a second key" {
 
 test "the ending stays until another journey is chosen" {
   var state = picnic()
-  screen = screen_of(edit state, "ges{"d".repeat(200)}e ")
+  screen = screen_of(edit state, "gges{"d".repeat(200)}e ")
   expect screen.contains("Too hungry") and screen.contains("From 1 meal, she got 100%")
   (key, seed) = each(("r", 1), ("n", 2))
   _ = screen_of(edit state, key)
@@ -211,7 +224,7 @@ test "each key for a direction walks that way" {
 
 test "no key that's pressed in the help, the map, inspecting or the question costs her anything" {
   var state = picnic()
-  _ = screen_of(edit state, "g")
+  _ = screen_of(edit state, "gg")
   before = copy state.journey
   keys = "wasdegci\t\rm ?qyn\x1b"
   at = each(0..keys.size)
@@ -220,8 +233,8 @@ test "no key that's pressed in the help, the map, inspecting or the question cos
 }
 
 test "inspecting gives a worn stone's real grind, and the hours of a step" {
-  expect screen_after("eg").contains("dull mudstone, at her feet")
-  expect screen_after("eg").contains("Adds 1 to her grind, and 1 to the cost")
+  expect screen_after("egg").contains("dull mudstone, at her feet")
+  expect screen_after("egg").contains("Adds 1 to her grind, and 1 to the cost")
   expect screen_after("w").contains("A step takes 1 hour.")
   expect screen_after("id").contains("She can't get through.")
 
@@ -250,7 +263,7 @@ fn at_a_feast() -> App {
   for x in start.x..forest_edge { land.tile(Spot { ..start, x }).plant = :cycad }
   land.tile(start).stones = List.filled(2, Stone { rock: :granite, edge: 1000 })
   var state = App.on(land, 1)
-  _ = screen_of(edit state, "gg")
+  _ = screen_of(edit state, "ggg")
   state
 }
 
