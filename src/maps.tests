@@ -94,3 +94,9 @@ test "the strip at the top has the drought, her and the forest" {
   strip = cells_of(frame_after(edit state, "{"d".repeat(10)}{" ".repeat(60)}", roomy))[1]
   expect text_of(strip) == "{"▒".repeat(3)}{"·".repeat(9)}@{"·".repeat(123)}{"▲".repeat(4)}"
 }
+
+test "a bar's name isn't garbled by the next stream's stones, or by its bar" {
+  var state = App.new(each(202, 1375))
+  screen = frame_after(edit state, "m").text()
+  expect screen.count("granite") == 1 and screen.count("quartz") == 2
+}
