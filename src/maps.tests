@@ -1,9 +1,10 @@
 // The maps have to show the land as it is, since the player plans her way by them.
 import extra/tui { Frame, Run }
 import ./app { App }
-import ./floodplain { Spot, spot_at }
+import ./floodplain { Spot, Stream, spot_at }
 import ./looks
 import ./screens { frame_after }
+import ./stones { Rock }
 
 // The screen by rows, with a Run for each character.
 fn cells_of(frame: Frame) -> List<List<Run>> {
@@ -99,4 +100,26 @@ test "a bar's name isn't garbled by the next stream's stones, or by its bar" {
   var state = App.new(each(202, 1375))
   screen = frame_after(edit state, "m").text()
   expect screen.count("granite") == 1 and screen.count("quartz") == 2
+}
+
+// Neighboring streams are from 12 to 32 tiles apart in any row.
+test "each bar is marked in its place and named in full beside it, however near the next stream is" {
+  rocks = [each(Rock.quartz, Rock.granite), each(Rock.all)]
+  (gap, row) = (each(12, 15, 16, 17, 18, 32), each(3, 11, 28, 35))
+  var land = floodplain.Floodplain.new()
+  for at, rock in rocks {
+    x = 126 - gap + at * gap
+    bar = if rock.is_good() { Spot { x, y: row } } else { none }
+    land.streams.push(Stream { rock, course: List.filled(41, x), bar })
+  }
+
+  var state = App.on(land, 1)
+  rows = copy cells_of(frame_after(edit state, "m"))[1..]
+  for stream in land.streams {
+    bar = stream.bar else continue
+    (cells, column) = (rows[bar.y / 2], 5 + bar.x / 2)
+    symbol = looks.rock_symbol(stream.rock).trim()
+    expect text_of(cells[column..]).starts_with("{symbol} {stream.rock.name}")
+      or text_of(cells[..column + 1]).ends_with("{stream.rock.name} {symbol}")
+  }
 }
