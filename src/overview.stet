@@ -45,38 +45,41 @@ pub fn draw_map(edit frame: Frame, journey: Game) {
     }
   }
 
+  // Poor stones lie all along their stream.
   for stream in journey.plain.streams {
-    bar = stream.bar else {
-      // Poor stones lie all along their stream.
-      style = Style {
-        color: looks.rock_color(stream.rock),
-        background: looks.ground_look(:stream).background,
-      }
-
-      for y in 3..height by 8 {
-        frame.put(
-          left + stream.course[y] / across,
-          y / down,
-          looks.rock_symbol(stream.rock).trim(),
-          style,
-        )
-      }
-
-      continue
+    if stream.bar is not none { continue }
+    style = Style {
+      color: looks.rock_color(stream.rock),
+      background: looks.ground_look(:stream).background,
     }
 
+    for y in 3..height by 8 {
+      frame.put(
+        left + stream.course[y] / across,
+        y / down,
+        looks.rock_symbol(stream.rock).trim(),
+        style,
+      )
+    }
+  }
+
+  // The bars' names go on top. One that would run into the next bar goes to the west of its own.
+  bars = journey.plain.streams.filter_map(stream => stream.bar)
+  for stream in journey.plain.streams {
+    bar = stream.bar else continue
+    (symbol, name) = (looks.rock_symbol(stream.rock).trim(), stream.rock.name)
+    (column, row) = (bar.x / across, bar.y / down)
     style = Style {
       color: looks.rock_color(stream.rock),
       background: looks.ground_look(:gravel).background,
       bold: true,
     }
 
-    frame.put(
-      left + bar.x / across,
-      bar.y / down,
-      "{looks.rock_symbol(stream.rock)}{stream.rock.name}",
-      style,
-    )
+    if bars.any(next => next.y / down == row and 0 < next.x / across - column <= name.size + 1) {
+      frame.put(left + column - name.size - 1, row, "{name} {symbol}", style)
+    } else {
+      frame.put(left + column, row, "{symbol} {name}", style)
+    }
   }
 
   frame.put(left + journey.spot.x / across, journey.spot.y / down, "@", looks.her_style)
