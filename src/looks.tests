@@ -1,0 +1,26 @@
+// A terminal with few colors shows the nearest that it has, so two of ours can become one.
+import colors { ColorSupport }
+import extra/tui { Frame }
+import ./app { App }
+import ./floodplain { Floodplain, Spot, Tile, start }
+import ./screens { frame_after }
+
+// The marks on the screen that such a terminal draws in the color of their background.
+fn invisible_marks(frame: Frame, palette: ColorSupport) -> List<Text> {
+  frame.runs()
+    .flat_map(row => row)
+    .filter(run => {
+      ink = tui.format_runs([colored("x", run.style.color)], palette)
+      paper = tui.format_runs([colored("x", run.style.background)], palette)
+      not run.text.is_blank() and run.style.color != :usual and ink == paper
+    })
+    .map(run => run.text)
+}
+
+test "with 16 colors, pools and thickets still show once the drought has reached them" {
+  var state = App.new(1)
+  frame = frame_after(edit state, " ".repeat(100))
+  expect frame.text().contains("≈≈") and frame.text().contains("##")
+  expect not invisible_marks(frame, :ansi16)
+    .any(marks => marks.contains("≈") or marks.contains("#"))
+}
