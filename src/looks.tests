@@ -4,6 +4,7 @@ import extra/tui { Frame }
 import ./app { App }
 import ./floodplain { Floodplain, Spot, Tile, start }
 import ./screens { frame_after }
+import ./stones { Stone }
 
 // The marks on the screen that such a terminal draws in the color of their background.
 fn invisible_marks(frame: Frame, palette: ColorSupport) -> List<Text> {
@@ -23,4 +24,23 @@ test "with 16 colors, pools and thickets still show once the drought has reached
   expect frame.text().contains("≈≈") and frame.text().contains("##")
   expect not invisible_marks(frame, :ansi16)
     .any(marks => marks.contains("≈") or marks.contains("#"))
+}
+
+test "every ground, stone and plant shows on both maps, wet or dry, however few the colors" {
+  // Each ground has two rows, which are bare at first, and then have each stone and plant.
+  var land = Floodplain.new()
+  for spot in floodplain.all_spots() {
+    ground = Ground.all.get((spot.y - 13) / 2) else continue
+    if spot == start { continue }
+    land.tile(spot) = Tile { ground }
+    if Rock.all.get(spot.x - 10) is some(rock) {
+      land.tile(spot).stones.push(Stone { rock, edge: 1000 })
+    }
+
+    land.tile(spot).plant = Plant.all.get(spot.x - 14)
+  }
+
+  var state = App.on(land, 1)
+  frame = frame_after(edit state, " ".repeat(each(0, 110)) + each("", "m"))
+  expect invisible_marks(frame, each(ColorSupport.ansi16, :ansi256, :true_color)) == []
 }
