@@ -11,7 +11,7 @@ pub const yellow = Color.rgb(235, 220, 90)
 pub const orange = Color.rgb(255, 155, 70)
 pub const red = Color.rgb(255, 105, 105)
 pub const leaf = Color.rgb(96, 160, 80)
-pub const dust = Color.rgb(190, 145, 70)
+pub const dust = Color.rgb(210, 160, 80)
 pub const parched = Color.rgb(96, 70, 30)
 
 pub const her_style = Style { color: :rgb(255, 245, 210), bold: true, reverse: true }
@@ -22,11 +22,11 @@ pub data GroundLook { background: Color, color: Color, marks: [Str; 4] }
 
 pub table ground_look(ground: Ground) -> GroundLook {
   :meadow   => GroundLook { background: :rgb(30, 46, 26), color: :rgb(62, 88, 50), marks: ["  ", "  ", " '", "  "] }
-  :salt_pan => GroundLook { background: :rgb(74, 72, 62), color: :rgb(130, 126, 110), marks: [". ", "  ", " .", " ."] }
+  :salt_pan => GroundLook { background: :rgb(74, 72, 62), color: :rgb(160, 156, 140), marks: [". ", "  ", " .", " ."] }
   :mud      => GroundLook { background: :rgb(56, 40, 26), color: :rgb(112, 84, 54), marks: ["- ", " _", " -", "_ "] }
-  :stream   => GroundLook { background: :rgb(24, 66, 104), color: :rgb(84, 146, 196), marks: ["~ ", " ~", "~ ", " ~"] }
+  :stream   => GroundLook { background: :rgb(24, 66, 104), color: :rgb(84, 140, 210), marks: ["~ ", " ~", "~ ", " ~"] }
   :gravel   => GroundLook { background: :rgb(70, 84, 98), color: :rgb(160, 170, 180), marks: ["::", ":.", ".:", "::"] }
-  :pool     => GroundLook { background: :rgb(10, 28, 70), color: :rgb(50, 86, 160), marks: ["≈≈"; 4] }
+  :pool     => GroundLook { background: :rgb(10, 28, 70), color: :rgb(70, 105, 220), marks: ["≈≈"; 4] }
   :thicket  => GroundLook { background: :rgb(24, 26, 18), color: :rgb(104, 92, 62), marks: ["##"; 4] }
   :forest   => GroundLook { background: :rgb(8, 66, 40), color: :rgb(50, 175, 110), marks: ["▲ ", " ▲", "▲▲", "▲▲"] }
 }
@@ -48,7 +48,7 @@ pub table rock_symbol(rock: Rock) -> Str {
 }
 
 pub table rock_color(rock: Rock) -> Color {
-  :mudstone  => :rgb(170, 150, 130)
+  :mudstone  => :rgb(165, 158, 145)
   :sandstone => :rgb(235, 195, 130)
   :quartz    => :rgb(170, 240, 255)
   :granite   => :rgb(255, 170, 215)

@@ -92,11 +92,13 @@ fn block_look(journey: Game, block: [Spot]) -> Run {
     else panic("there are kinds of ground")
   ground = if grounds.has(:stream) { Ground.stream } else { commonest }
   look = looks.ground_look(ground)
-  background = if block[0].x < journey.dry_columns() { looks.parched } else { look.background }
+  is_dry = block[0].x < journey.dry_columns()
+  background = if is_dry { looks.parched } else { look.background }
 
   if ground is :meadow and block.any(spot => journey.plant_at(spot) is not none) {
     return Run { text: "\"", style: Style { color: looks.leaf, background } }
   }
 
-  Run { text: "{look.marks[0].char_list()[0]}", style: Style { color: look.color, background } }
+  color = if is_dry { looks.dust } else { look.color }
+  Run { text: "{look.marks[0].char_list()[0]}", style: Style { color, background } }
 }
