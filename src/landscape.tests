@@ -56,6 +56,19 @@ test "stones lie only in streambeds, and good ones only at the bars that the map
   expect good_stones >= 6 * plain.streams.count(stream => stream.bar is not none)
 }
 
+test "each stream has the stones that the map shows for it, and off its bar no better ones" {
+  plain = generate(each(0..60))
+  for stream in plain.streams {
+    stones = all_spots()
+      .filter(
+        spot => plain.tile(spot).ground is :stream and (spot.x - stream.course[spot.y]).abs() <= 5
+      )
+      .flat_map(spot => plain.tile(spot).stones)
+    rock = if stream.bar is none { stream.rock } else { Rock.mudstone }
+    expect stones.size >= 6 and stones.all(stone => stone.rock == rock)
+  }
+}
+
 test "plants are tougher in the east" {
   plain = generate(each(0..20))
   west = all_spots().filter(spot => spot.x < 40).filter_map(spot => plain.tile(spot).plant)

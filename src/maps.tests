@@ -123,3 +123,11 @@ test "each bar is marked in its place and named in full beside it, however near 
       or text_of(cells[..column + 1]).ends_with("{stream.rock.name} {symbol}")
   }
 }
+
+test "the strip at the top has each stream's rock, where its bar or its middle is" {
+  var state = App.new(each(0..10))
+  strip = cells_of(frame_after(edit state, "", roomy))[1]
+  for stream in state.journey.plain.streams {
+    expect strip[stream.bar?.x else stream.course[20]].text == looks.rock_symbol(stream.rock).trim()
+  }
+}

@@ -93,6 +93,11 @@ fn at_a_pile(swallowed: [Stone], pile: [Stone]) -> App {
 const granite = Stone { rock: :granite, edge: 1000 }
 const quartz = Stone { rock: :quartz, edge: 1000 }
 
+test "the poorest stone is the one that grinds the least for its weight" {
+  var state = at_a_pile([quartz, Stone { rock: :granite, edge: 500 }, quartz], [])
+  expect screen_of(edit state, "cc").contains("She coughs up the worn granite.")
+}
+
 test "a stone that she coughs up can be swallowed again, from under one that doesn't fit" {
   sandstone = Stone { rock: :sandstone, edge: 1000 }
   var state = at_a_pile(List.filled(5, granite) + [quartz, sandstone], [granite])
