@@ -3,6 +3,8 @@
 ## Open questions about the spec
 - Do stones pass through the queue as food does? Here they don't. They keep their place in it until she coughs them up, and food slips past them.
 - Is all of the food ground at once? Here only the oldest is, by all of her stones, while the rest waits. So what she eats later can't change what an earlier meal yields.
+- Should inspecting warn her when a meal can't do her any good? Here it only judges her stones. It gives the energy even if the drought will take the plant before she gets there, or she'll starve, run out of time or be too full when the meal leaves. It could say so instead.
+- Does every floodplain have to be winnable? Here it only has to have a way across, and nothing checks that her food would last. The game could pass over a floodplain that an automatic player can't win, which is about 1 in 500, though a better player can win those.
 
 ## Rules that must always hold
 1. Stones and food together never take more room than her stomach has, and whatever fits can be swallowed.

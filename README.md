@@ -8,7 +8,7 @@ A foraging game for the terminal, whose inventory is a stomach. Lead a young din
     tmp/main        # a random floodplain
     tmp/main 42     # floodplain 42, which is always the same
 
-It needs a UTF-8 terminal of at least 80 by 24, and shows more of the land in a larger one.
+It needs a UTF-8 terminal of at least 80 by 24, and shows more of the land in a larger one. With only 16 colors, the plants that she'd grind poorly and barely are the same red.
 
 | Key | What she does |
 |-|-|
@@ -17,7 +17,7 @@ It needs a UTF-8 terminal of at least 80 by 24, and shows more of the land in a 
 | `g` | gulps down the stone at her feet. If there are several, it offers the one that grinds the most. `↑` and `↓` choose another, and `g` or Enter gulps it |
 | `c` | offers her poorest stone. `↑` and `↓` choose another, and `c` or Enter coughs it up |
 | space | rests for an hour |
-| `i` or Tab | inspects the nearest plant or stone, and then the next. The arrows look anywhere |
+| `i` or Tab | inspects the plants and stones within 12 steps in turn, nearest first, since what's at her feet is already described. The arrows look anywhere |
 | `m`, `?`, `q` | shows the whole floodplain, shows the help, quits |
 
 A plant's color shows how well her present stones would grind it, from green to red, and inspecting it gives the exact energy. Swallow two or three sandstones at the first stream, and then look at the map for quartz or granite. Keep some food in her gut for the bare stretches, and cough up a stone once it grinds too little for its weight.
@@ -32,13 +32,13 @@ The claims compare the code with rules that are written apart from it, in src/di
 - A stone in her gut never gets rougher, and wears only while there's food to grind, by the plant's grit and its own softness.
 
 **Her actions**
-- An action is refused just when the rules say, and for their reason. So she can't eat a withered plant, and can do nothing once the journey is over. One that's refused changes nothing.
+- An action is refused just when the rules say, and for their reason. So she can swallow any stone at her feet that fits, can't eat a withered plant, and can do nothing once the journey is over. One that's refused changes nothing.
 - What she swallows is what left the tile at her feet, and what she coughs up lands there as worn as it was. No other tile changes.
 - An accepted action takes one hour, or two for a step into mud or a stream unless the first was her last. Her gut churns once in each. In each she gains just the energy of the meal that leaves, less 3, or less 5 and her stones' weight if she's walking, within her limits of 0 and 600.
 - The journey ends just when she's in the forest, has no energy or has used her 14 days.
 
 **Inspecting**
-- The line about a living plant gives the verdict, the energy and the hours that the rules of digestion lead to, or says that her stones leave no room for it. A withered plant gets no such line. Putting that line on the screen, for the spot under the cursor, is only tested.
+- The line about a living plant gives the verdict, the energy and the hours that the rules of digestion lead to, or says that her stones leave no room for it. A withered plant gets no such line. The words for each verdict, and putting that line on the screen for the spot under the cursor, are only tested.
 - The energy comes true. She may walk and rest before she eats the plant, and walk, rest and eat afterward. If she neither gulps nor coughs, the meal that leaves in its turn is the one that was forecast (src/proofs/inspecting.stet). Nothing is promised if the plant withers or the journey ends first.
 - The hours are those that the food ahead still needs, plus the plant's own. That they come true when she has to wait for room is only tested.
 - The forecast for the meals in her gut gives each its real grinding and hour. Showing each beside the right meal is only tested.
@@ -46,13 +46,14 @@ The claims compare the code with rules that are written apart from it, in src/di
 **Every floodplain**
 - There's a way on foot from the start to the forest, and to every tile of every streambed. That's about the ground alone, and not whether her time and energy would last.
 - At the start, stones lie only in streambeds, and quartz and granite only on the gravel bar of a stream that's listed with that rock.
-- There are six streams. The first is listed with sandstone, and two or three have a bar, at least 8 rows off the straight way, with a rough stone of their rock on it. Drawing them in the right places is only tested.
+- There are six streams. The first is listed with sandstone, and two or three have a bar, at least 8 rows off the straight way, with a rough stone of their rock on it. Drawing them in the right places is only tested, and so is that the other streams have any stones, of the rock that they're listed with.
 
 ## What's only tested
 - On the screen, the gut's rows, the plants' colors and what inspecting says are set beside what her gut then really does, for generated stones and meals.
-- The maps show each tile, the drought, the bars and her where they are, on 10 floodplains.
+- The maps show each tile, the drought, the bars and her where they are, on 10 floodplains. The bars' names stay whole beside a near stream, and every mark shows with 16 colors.
+- The keys let her choose any stone of a pile that fits.
 - The whole game agrees with a separate, plain model, on all kinds of ground, through the drought and to each ending. That also covers the place that a stone keeps among the food as the gut churns.
-- Simple automatic players can win each of the first 200 floodplains. That isn't promised for every one. Of 40, they win none without stones, and more if they detour for good ones.
+- Simple automatic players can win each of the first 200 floodplains. A search that was run once, and isn't kept, also won the rest of the 100,000 that a random start draws from. A win isn't promised for every floodplain. Of 40, they win none without stones, and more if they detour for good ones.
 - Plants are tougher in the east, and a seed always gives the same floodplain.
 - The keys, the messages and the rest of the screens, that looking costs her nothing, and one whole journey in the built program.
 
