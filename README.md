@@ -17,7 +17,7 @@ It needs a UTF-8 terminal of at least 80 by 24, and shows more of the land in a 
 | `g` | gulps down the stone at her feet. If there are several, it offers the one that grinds the most. `↑` and `↓` choose another, and `g` or Enter gulps it |
 | `c` | offers her poorest stone. `↑` and `↓` choose another, and `c` or Enter coughs it up |
 | space | rests for an hour |
-| `i` or Tab | inspects the plants and stones within 12 steps in turn, nearest first, since what's at her feet is already described. The arrows look anywhere |
+| `i` or Tab | inspects the nearest plant or stone that isn't at her feet, and then the next, up to 12 steps away. The arrows look anywhere |
 | `m`, `?`, `q` | shows the whole floodplain, shows the help, quits |
 
 A plant's color shows how well her present stones would grind it, from green to red, and inspecting it gives the exact energy. Swallow two or three sandstones at the first stream, and then look at the map for quartz or granite. Keep some food in her gut for the bare stretches, and cough up a stone once it grinds too little for its weight.
@@ -53,7 +53,7 @@ The claims compare the code with rules that are written apart from it, in src/di
 - The maps show each tile, the drought, the bars and her where they are, on 10 floodplains. The bars' names stay whole beside a near stream, and every mark shows with 16 colors.
 - The keys let her choose any stone of a pile that fits.
 - The whole game agrees with a separate, plain model, on all kinds of ground, through the drought and to each ending. That also covers the place that a stone keeps among the food as the gut churns.
-- Simple automatic players can win each of the first 200 floodplains. A search that was run once, and isn't kept, also won the rest of the 100,000 that a random start draws from. A win isn't promised for every floodplain. Of 40, they win none without stones, and more if they detour for good ones.
+- Simple automatic players can win each of the first 200 floodplains. Of 40, they win none without stones, and more if they detour for good ones. A search that was run once, and isn't kept, found a win on all of the 100,000 floodplains that a random start draws from. A win isn't promised for every one.
 - Plants are tougher in the east, and a seed always gives the same floodplain.
 - The keys, the messages and the rest of the screens, that looking costs her nothing, and one whole journey in the built program.
 
