@@ -88,8 +88,10 @@ pub fn Game.ending(self) -> Ending? {
 pub fn Game.walking_cost(self) -> Int { unladen_walking_cost + @stomach.weight() }
 
 // How many columns the drought has taken, from the west.
-pub fn Game.dry_columns(self) -> Int {
-  max(forest_edge - (deadline - @hour).ceil_div(drought_hours_per_column), 0)
+pub fn Game.dry_columns(self) -> Int { dry_columns_at(@hour) }
+
+pub fn dry_columns_at(hour: Int) -> Int {
+  max(forest_edge - (deadline - hour).ceil_div(drought_hours_per_column), 0)
 }
 
 // The plant that's growing there. Nothing lives where the drought has come.

@@ -7,6 +7,12 @@ fn game_on(tiles: [Tile]) -> Game {
   Game.new(plain)
 }
 
+// Puts her in the middle of a journey, for the tests of other modules.
+pub fn midway(plain: Floodplain, spot: Spot, energy: Int, hours_left: Int, stomach: Gut) -> Game {
+  history = stomach.foods().map(food => Event.ate(food.plant))
+  Game { plain, spot, stomach, energy, hour: deadline - hours_left, history }
+}
+
 const meadow = Tile { ground: :meadow }
 
 test "mud takes twice the time and the energy of meadow" {
