@@ -1,13 +1,18 @@
 // The game as the player meets it: what each key does, and what has been said so far.
 import extra/tui { Key, Run }
-import ./floodplain { Direction, Floodplain, Spot }
+import ./floodplain { Direction, Floodplain, Spot, forest_edge }
 import ./game { Action, Ending, Game }
 import ./inspect
 import ./landscape
 import ./stones { Stone }
+import ./trips { Plan }
+import ./ways
 import ./words
 
 pub const news_lines = 2
+
+// `plan` is none if there's no way to the goal.
+pub data Planning { goal: Spot, plan: Plan? }
 
 pub type Mode =
   | roaming
@@ -16,6 +21,7 @@ pub type Mode =
   | ended(Ending)
   | overview
   | inspecting(Spot)
+  | planning(Planning)
   | choosing_stone(Int)      // to cough up, by its place in the queue
   | choosing_from_pile(Int)  // to gulp, by its place in the pile at her feet
 
@@ -37,8 +43,15 @@ pub fn App.on(take plain: Floodplain, seed: Int) -> App {
 pub fn App.show_help(edit self) { @mode = :help }
 
 // The spot that the map keeps in view, and that's described below it.
-pub fn App.focus(self) -> Spot {
-  if @mode is :inspecting(spot) { spot } else { @journey.spot }
+pub fn App.focus(self) -> Spot { @cursor() else @journey.spot }
+
+// The spot that the walking keys move, when they don't move her.
+pub fn App.cursor(self) -> Spot? {
+  match @mode {
+    :inspecting(spot) => spot
+    :planning(planning) => planning.goal
+    else => none
+  }
 }
 
 fn direction_for(key: Key) -> Direction? {
@@ -57,8 +70,9 @@ pub fn App.press(edit self, key: Key) {
     :help => if key is :char('q') { @quit() } else { @mode = :roaming }
     :confirming_quit => if key is :char('q' | 'y') { @has_quit = true } else { @mode = :roaming }
     :ended(_) => @press_ended(key)
-    :overview => @mode = :roaming
+    :overview => if key is :char('t') { @start_planning() } else { @mode = :roaming }
     :inspecting(spot) => @press_inspecting(key, spot)
+    :planning(planning) => @press_planning(key, planning)
     :choosing_stone(at) => @press_choosing(key, at)
     :choosing_from_pile(at) => @press_at_pile(key, at)
   }
@@ -74,7 +88,8 @@ fn App.press_roaming(edit self, key: Key) {
     :char('e') => @act(:eat)
     :char('g') => @gulp_or_offer_pile()
     :char('c') => @offer_stones()
-    :char('i') | :tab => @inspect_after(@journey.spot)
+    :char('i') | :tab => @mode = :inspecting(@sight_after(@journey.spot))
+    :char('t') => @start_planning()
     :char('m') => @mode = :overview
     :char(' ') => @act(:rest)
     :char('?') => @show_help()
@@ -102,17 +117,48 @@ fn App.press_inspecting(edit self, key: Key, spot: Spot) {
   if direction_for(key) is some(direction) {
     @mode = :inspecting(spot.toward(direction) else spot)
   } else if key is :char('i') | :tab {
-    @inspect_after(spot)
+    @mode = :inspecting(@sight_after(spot))
+  } else if key is :char('t') {
+    @plan_for(spot)
   } else {
     @mode = :roaming
   }
 }
 
-// Moves on to the next nearest plant or stone, and starts again after the farthest.
-fn App.inspect_after(edit self, spot: Spot) {
+// The next nearest plant or stone, starting again after the farthest.
+fn App.sight_after(self, spot: Spot) -> Spot {
   sights = inspect.sights(@journey)
   next = if sights.find(spot) is some(at) { (at + 1) % sights.size } else { 0 }
-  @mode = :inspecting(sights.get(next) else spot)
+  sights.get(next) else spot
+}
+
+fn App.start_planning(edit self) {
+  @plan_for(inspect.next_bar(@journey)?.1 else @nearest_forest())
+}
+
+fn App.plan_for(edit self, goal: Spot) {
+  @mode = :planning(Planning { goal, plan: trips.plan(@journey, goal) })
+}
+
+fn App.press_planning(edit self, key: Key, planning: Planning) {
+  goal = planning.goal
+  if direction_for(key) is some(direction) { return @plan_for(goal.toward(direction) else goal) }
+  match key {
+    :char('i') | :tab => @plan_for(@sight_after(goal))
+    :char('t') => @plan_for(@landmark_after(goal))
+    :char('x') => @mode = :roaming
+    else => {}
+  }
+}
+
+// The next gravel bar to the east, then the forest, and then the first bar again.
+fn App.landmark_after(self, goal: Spot) -> Spot {
+  bars = @journey.plain.streams.filter_map(stream => stream.bar)
+  bars.first_where(bar => bar.x > goal.x or goal.x >= forest_edge) else @nearest_forest()
+}
+
+fn App.nearest_forest(self) -> Spot {
+  ways.find(@journey.plain, @journey.spot, ways.forest)?.to else ways.forest
 }
 
 fn App.pile_size(self) -> Int { @journey.plain.tile(@journey.spot).stones.size }

@@ -50,7 +50,7 @@ pub fn report(journey: Game, spot: Spot) -> Report {
   Report {
     title: "{ground.title}, {place}",
     finding: plain("{going}{drought}"),
-    detail: faint(next_bar(journey)),
+    detail: faint(bar_note(journey)),
   }
 }
 
@@ -126,14 +126,17 @@ table rock_note(rock: Rock) -> Str {
 }
 
 // The first gravel bar that she hasn't left well behind.
-fn next_bar(journey: Game) -> Text {
+pub fn next_bar(journey: Game) -> (Rock, Spot)? {
   for stream in journey.plain.streams {
-    if stream.bar is some(bar) and bar.x + 6 >= journey.spot.x {
-      return "Gravel bar with {stream.rock.name}: {words.bearing(journey.spot, bar)}."
-    }
+    if stream.bar is some(bar) and bar.x + 6 >= journey.spot.x { return (stream.rock, bar) }
   }
 
-  "There are no more gravel bars ahead."
+  none
+}
+
+fn bar_note(journey: Game) -> Text {
+  (rock, bar) = next_bar(journey) else return "There are no more gravel bars ahead."
+  "Gravel bar with {rock.name}: {words.bearing(journey.spot, bar)}."
 }
 
 // The plants and stones around her, nearest first.

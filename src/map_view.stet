@@ -23,7 +23,7 @@ pub fn draw(edit frame: Frame, state: App) {
         look = Run { text: if state.faces_west { "@~" } else { "~@" }, style: looks.her_style }
       }
 
-      if state.mode == :inspecting(spot) { look.style = looks.cursor_style }
+      if state.cursor() == spot { look.style = looks.cursor_style }
       frame.put(2 * column, row, look.text, look.style)
     }
   }

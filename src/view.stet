@@ -10,6 +10,7 @@ import ./inspect
 import ./looks { faint, plain, strong }
 import ./map_view
 import ./overview
+import ./plan_view
 
 // This runs again after every key, so it changes the state only inside the handler.
 pub fn show(edit state: App) {
@@ -25,6 +26,13 @@ pub fn show(edit state: App) {
     ui.canvas((edit frame) => overview.draw_map(edit frame, state.journey))
   } else {
     surroundings(state)
+    if state.mode is :planning(planning) {
+      plan_view.show(state.journey, planning)
+      news(state, 1)  // The plan has taken the other line.
+    } else {
+      findings(state)
+      news(state, news_lines)
+    }
   }
 
   ui.styled_text(key_line(state.mode), wraps: false)
@@ -32,7 +40,8 @@ pub fn show(edit state: App) {
     :help => dialogs.help(state.seed)
     :confirming_quit => dialogs.confirm_quit()
     :ended(how) => dialogs.ending(state.journey, how, state.seed)
-    :roaming | :overview | :inspecting(_) | :choosing_stone(_) | :choosing_from_pile(_) => {}
+    :roaming | :overview | :inspecting(_) | :planning(_) => {}
+    :choosing_stone(_) | :choosing_from_pile(_) => {}
   }
 }
 
@@ -42,7 +51,9 @@ fn surroundings(state: App) {
     ui.canvas((edit frame) => map_view.draw(edit frame, state))
     gut_view.show(state.journey, if state.mode is :choosing_stone(at) { at } else { none })
   })
+}
 
+fn findings(state: App) {
   report = if state.mode is :choosing_from_pile(at) {
     inspect.pile_report(state.journey, at)
   } else {
@@ -53,9 +64,11 @@ fn surroundings(state: App) {
     ui.styled_text([report.finding], wraps: false)
     ui.styled_text([report.detail], wraps: false)
   })
+}
 
-  ui.column(height: :fixed(news_lines), padding: (1, 0), () => {
-    for line in state.news { ui.styled_text([line], wraps: false) }
+fn news(state: App, lines: Size) {
+  ui.column(height: :fixed(lines), padding: (1, 0), () => {
+    for line in state.news.last_items(lines) { ui.styled_text([line], wraps: false) }
   })
 }
 
@@ -100,9 +113,16 @@ fn key_line(mode: Mode) -> List<Run> {
       ("o", "mudstone"),
       ("●", "sandstone"),
       ("◆ ■", "gravel bars"),
-      ("any key", "back"),
+      ("t", "trip"),
+      ("other keys", "back"),
     ]
-    :inspecting(_) => [("i", "next plant or stone"), ("←↑↓→", "look around"), ("esc", "back")]
+    :inspecting(_) => [
+      ("i", "next plant or stone"),
+      ("←↑↓→", "look around"),
+      ("t", "plan a trip"),
+      ("esc", "back"),
+    ]
+    :planning(_) => [("←↑↓→", "move"), ("i", "nearby"), ("t", "next bar"), ("x", "no goal")]
     :choosing_stone(_) => [("↑↓", "choose a stone"), ("c", "cough it up"), ("esc", "keep them all")]
     :choosing_from_pile(_) => [
       ("↑↓", "choose a stone"),

@@ -5,6 +5,7 @@ import ./forecast
 import ./game { Event, Refusal }
 import ./looks { colored, plain }
 import ./stones { Edge, Stone }
+import ./trips { Loss }
 
 table edge_word(edge: Edge) -> Str {
   0         => "smooth"
@@ -46,6 +47,13 @@ pub fn for_refusal(refusal: Refusal) -> Run {
     :needs_room(room) => "That needs {room} room. Wait for food to pass, or cough up a stone."
     :not_a_stone => "She has no stone to cough up."
   })
+}
+
+pub fn hours(count: Int) -> Text { count.with_noun("hour", "hours") }
+
+pub fn for_loss(loss: Loss) -> Text {
+  fate = if loss.ending is :starved { "starve" } else { "run out of time" }
+  "she'd {fate} after {hours(loss.hours)}"
 }
 
 // Where one spot is from another, as in "4 east, 2 north".

@@ -1,0 +1,54 @@
+// Puts a trip's plan into words.
+import extra/term_ui as ui
+import extra/tui { Run }
+import ./app { Planning }
+import ./game { Game }
+import ./inspect
+import ./looks { colored, plain }
+import ./plants { Plant }
+import ./trips { Onward, Plan, Prospect }
+import ./words { hours }
+
+pub fn show(journey: Game, planning: Planning) {
+  place = inspect.report(journey, planning.plan?.way.to else planning.goal).title
+  ui.panel("Trip to {place}", height: :fixed(5), padding: (1, 0), () => {
+    for line in lines(planning.plan) { ui.styled_text([line], wraps: false) }
+  })
+}
+
+fn lines(found: Plan?) -> List<Run> {
+  plan = found else return [colored("There's no way there on foot.", looks.red)]
+  var shown: List<Run> = [walk_line(plan), onward_line(plan.onward)]
+  if plan.plant is some((plant, prospect)) { shown.push(plant_line(plant, prospect)) }
+  shown
+}
+
+fn walk_line(plan: Plan) -> Run {
+  walk = "The walk takes {hours(plan.way.hours)}"
+  match plan.arrival {
+    :with_energy(energy) => plain("{walk}, and she'd arrive with {energy} energy.")
+    :lost(loss) => colored("{walk}, but {words.for_loss(loss)}.", looks.red)
+  }
+}
+
+fn onward_line(found: Onward?) -> Run {
+  onward = found else return colored("There's no way on from there to the forest.", looks.red)
+  detour = if onward.detour == 0 { "No detour" } else { "A detour of {hours(onward.detour)}" }
+  if onward.hours_to_spare >= 0 {
+    plain("{detour}, with {hours(onward.hours_to_spare)} to spare at the forest.")
+  } else {
+    colored(
+      "{detour}, and she'd be {hours(-onward.hours_to_spare)} short of the forest.",
+      looks.red,
+    )
+  }
+}
+
+fn plant_line(plant: Plant, prospect: Prospect) -> Run {
+  match prospect {
+    :yields(energy) =>
+      plain("Her stones would get {energy} of the {plant.title}'s {plant.energy} energy.")
+    :no_room => colored("Her stones leave no room for the {plant.title}.", looks.red)
+    :withered => colored("The {plant.title} will have withered when she arrives.", looks.red)
+  }
+}
