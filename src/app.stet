@@ -80,7 +80,7 @@ pub fn App.press(edit self, key: Key) {
 
 fn App.press_roaming(edit self, key: Key) {
   if direction_for(key) is some(direction) {
-    if direction.dx != 0 { @faces_west = direction is :west }
+    @face(direction)
     return @act(:walk(direction))
   }
 
@@ -96,6 +96,10 @@ fn App.press_roaming(edit self, key: Key) {
     :char('q') => @quit()
     else => {}
   }
+}
+
+fn App.face(edit self, direction: Direction) {
+  if direction.dx != 0 { @faces_west = direction is :west }
 }
 
 // The player is asked first if there's a journey to lose.
@@ -137,6 +141,7 @@ fn App.start_planning(edit self) {
 }
 
 fn App.plan_for(edit self, goal: Spot) {
+  if @mode is :planning(_) { @say([]) }  // A refusal fades, since it was about the last goal.
   @mode = :planning(Planning { goal, plan: trips.plan(@journey, goal) })
 }
 
@@ -146,9 +151,19 @@ fn App.press_planning(edit self, key: Key, planning: Planning) {
   match key {
     :char('i') | :tab => @plan_for(@sight_after(goal))
     :char('t') => @plan_for(@landmark_after(goal))
+    :enter => @go(planning.plan)
     :char('x') => @mode = :roaming
     else => {}
   }
+}
+
+fn App.go(edit self, plan: Plan?) {
+  way = plan?.way else return @say([words.no_way()])
+  (set_out, known) = (@journey.hour, @journey.history.size)
+  trips.go(edit @journey, way.steps) catch loss { return @say([words.for_refused_trip(loss)]) }
+  for step in way.steps { @face(step) }
+  @mode = :roaming
+  @catch_up(words.for_trip(@journey.hour - set_out, @journey.history[known..]))
 }
 
 // The next gravel bar to the east, then the forest, and then the first bar again.
@@ -214,7 +229,12 @@ fn App.press_choosing(edit self, key: Key, at: Int) {
 fn App.act(edit self, action: Action) {
   known = @journey.history.size
   @journey.act(action) catch refusal { return @say([words.for_refusal(refusal)]) }
-  @say(@journey.history[known..].map(words.for_event))
+  @catch_up(@journey.history[known..].map(words.for_event))
+}
+
+// Follows everything that she does.
+fn App.catch_up(edit self, lines: [Run]) {
+  @say(lines)
   if @journey.ending() is some(ending) { @mode = :ended(ending) }
 }
 

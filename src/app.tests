@@ -135,3 +135,90 @@ test "planning is free" {
   at = each(0..keys.size)
   expect after("t{keys[at..at + 1]}").journey == App.new(42).journey
 }
+
+// All but the news, which tells of a trip in its own way.
+fn is_alike(one: App, other: App) -> Bool { App { ..one, news: [] } == App { ..other, news: [] } }
+
+test "Enter takes her to the bar, just as the walking keys would" {
+  var state = after("t")
+  sees(edit state, "\r", [
+    " 160   104 steps to go · 288 hours left",
+    "rough quartz, at her feet",
+    "She walks for 48 hours, and her meals yield 0 energy",
+  ])
+  expect is_alike(state, after("dssdddddddddddddddddsddssdddsssddddddsssssds"))
+}
+
+test "she's left facing the way that she last went" {
+  var sent = App.on(Floodplain.new(), 1), by_hand = copy sent
+  sees(edit sent, "iaast\r", ["@~"])
+  sees(edit by_hand, "saa", [])
+  expect is_alike(sent, by_hand)
+}
+
+test "the news gives the hours and the meals' yield" {
+  var state = after("dssdddddwdgssgdgdet")
+  sees(edit state, "\r", [
+    "280 hours left",
+    "She walks for 32 hours, and her meals yield 45 energy",
+  ])
+  expect state.journey.energy == 66
+}
+
+test "the yield includes what she was too full for" {
+  var state = App { seed: 1, journey: nearly_full() }
+  sees(edit state, "idddt", ["The walk takes 3 hours, and she'd arrive with 586 energy."])
+  sees(edit state, "\r", ["her meals yield 120 energy"])
+  expect state.journey.energy == 586
+}
+
+test "the news adds up several meals, and tells of a stone that wore smooth" {
+  var stomach = Gut.new()
+  expect stomach.swallow_stone(Stone { rock: :mudstone, edge: 1 })
+  expect stomach.swallow_plant(:horsetail) and stomach.swallow_plant(:moss)
+  var state = App { seed: 1, journey: midway(Floodplain.new(), start, 400, 300, stomach) }
+
+  // The horsetail gets 7 of the 24 grinding that it needs, which yields 13. The moss yields 15.
+  sees(edit state, "iddddddt\r", ["her meals yield 28 energy", "A stone has worn smooth."])
+}
+
+test "a trip that can't be made is refused with the reason, and planning goes on" {
+  (keys, reason) = each(
+    ("tt", "She won't go: she'd starve after 80 hours."),
+    ("{rests(54)}t", "She won't go: she'd starve after 48 hours."),
+    ("iwat", "She can't go: there's no way there."),
+  )
+  var state = after(keys)
+  sees(edit state, "\r", [reason])
+  expect is_alike(state, after(keys))
+}
+
+test "she arrives with her last unit of energy" {
+  journey = after("{rests(53)}t\r").journey
+  expect journey.energy == 1 and journey.spot == quartz_bar
+}
+
+test "she finds the plant as the plan said" {
+  var in_time = after(rests(67)), too_late = after(rests(68))
+  sees(edit in_time, "it\re", ["She eats the horsetail."])
+  sees(edit in_time, "  ", ["+11 energy"])
+  sees(edit too_late, "it\re", ["There's nothing to eat here."])
+  expect too_late.journey.energy == 186 and too_late.journey.spot == Spot { x: 2, y: 21 }
+}
+
+test "a trip to her own spot costs nothing" {
+  var state = after("iwt")
+  sees(edit state, "", ["at her feet", "The walk takes 0 hours"])
+  sees(edit state, "\r", ["She walks for 0 hours"])
+  expect is_alike(state, App.new(42))
+}
+
+test "a trip into the forest wins with her last hour and energy, and not with less" {
+  (energy, hours_left, outcome) = each(
+    (15, 3, "She made it"),
+    (10, 3, "She won't go: she'd starve after 2 hours."),
+    (100, 2, "She won't go: she'd run out of time after 2 hours."),
+  )
+  var state = App { seed: 1, journey: nearly_there(energy, hours_left) }
+  sees(edit state, "t\r", [outcome])
+}

@@ -122,7 +122,13 @@ fn key_line(mode: Mode) -> List<Run> {
       ("t", "plan a trip"),
       ("esc", "back"),
     ]
-    :planning(_) => [("←↑↓→", "move"), ("i", "nearby"), ("t", "next bar"), ("x", "no goal")]
+    :planning(_) => [
+      ("←↑↓→", "move"),
+      ("i", "nearby"),
+      ("t", "next bar"),
+      ("enter", "go"),
+      ("x", "no goal"),
+    ]
     :choosing_stone(_) => [("↑↓", "choose a stone"), ("c", "cough it up"), ("esc", "keep them all")]
     :choosing_from_pile(_) => [
       ("↑↓", "choose a stone"),

@@ -56,6 +56,18 @@ pub fn for_loss(loss: Loss) -> Text {
   "she'd {fate} after {hours(loss.hours)}"
 }
 
+pub fn for_refused_trip(loss: Loss) -> Run { plain("She won't go: {for_loss(loss)}.") }
+
+pub fn no_way() -> Run { plain("She can't go: there's no way there.") }
+
+// A trip's meals are told together, so that they fit.
+pub fn for_trip(hours_taken: Int, events: [Event]) -> List<Run> {
+  energy = events.sum(event => if event is :digested(meal, _) { meal.energy() } else { 0 })
+  trip =
+    plain("She walks for {hours(hours_taken)}, and her meals yield {energy} energy on the way.")
+  if events.has(:wore_smooth) { [trip, for_event(:wore_smooth)] } else { [trip] }
+}
+
 // Where one spot is from another, as in "4 east, 2 north".
 pub fn bearing(from: Spot, to: Spot) -> Text {
   var parts = List<Text>()
