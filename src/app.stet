@@ -6,7 +6,7 @@ import ./inspect
 import ./landscape
 import ./stones { Stone }
 import ./trips { Plan }
-import ./ways
+import ./ways { Way }
 import ./words
 
 pub const news_lines = 2
@@ -29,6 +29,7 @@ pub type App {
   pub readonly seed: Int,
   pub readonly journey: Game,
   pub readonly mode: Mode = :roaming,
+  pub readonly kept: Way? = none,  // from her to the kept goal, which is never her own spot
   pub readonly news: List<Run> = [],
   pub readonly faces_west: Bool = false,
   pub readonly has_quit: Bool = false,
@@ -90,6 +91,7 @@ fn App.press_roaming(edit self, key: Key) {
     :char('c') => @offer_stones()
     :char('i') | :tab => @mode = :inspecting(@sight_after(@journey.spot))
     :char('t') => @start_planning()
+    :char('.') => @step_toward_goal()
     :char('m') => @mode = :overview
     :char(' ') => @act(:rest)
     :char('?') => @show_help()
@@ -137,7 +139,7 @@ fn App.sight_after(self, spot: Spot) -> Spot {
 }
 
 fn App.start_planning(edit self) {
-  @plan_for(inspect.next_bar(@journey)?.1 else @nearest_forest())
+  @plan_for(@kept?.to else inspect.next_bar(@journey)?.1 else @nearest_forest())
 }
 
 fn App.plan_for(edit self, goal: Spot) {
@@ -152,9 +154,28 @@ fn App.press_planning(edit self, key: Key, planning: Planning) {
     :char('i') | :tab => @plan_for(@sight_after(goal))
     :char('t') => @plan_for(@landmark_after(goal))
     :enter => @go(planning.plan)
-    :char('x') => @mode = :roaming
+    :escape => @stop_planning(planning.plan?.way)
+    :char('x') => @stop_planning(none)
     else => {}
   }
+}
+
+fn App.stop_planning(edit self, way: Way?) {
+  @keep(way)
+  @mode = :roaming
+}
+
+// A goal that she has reached is dropped.
+fn App.keep(edit self, way: Way?) {
+  @kept = if way is some(ahead) and not ahead.steps.is_empty() { ahead } else { none }
+}
+
+fn App.step_toward_goal(edit self) {
+  step = @kept?.steps[0] else return @say([words.no_goal()])
+  known = @journey.history.size
+  trips.go(edit @journey, [step]) catch loss { return @say([words.for_refused_trip(loss)]) }
+  @face(step)
+  @catch_up(@journey.history[known..].map(words.for_event))
 }
 
 fn App.go(edit self, plan: Plan?) {
@@ -162,7 +183,7 @@ fn App.go(edit self, plan: Plan?) {
   (set_out, known) = (@journey.hour, @journey.history.size)
   trips.go(edit @journey, way.steps) catch loss { return @say([words.for_refused_trip(loss)]) }
   for step in way.steps { @face(step) }
-  @mode = :roaming
+  @stop_planning(none)
   @catch_up(words.for_trip(@journey.hour - set_out, @journey.history[known..]))
 }
 
@@ -235,6 +256,7 @@ fn App.act(edit self, action: Action) {
 // Follows everything that she does.
 fn App.catch_up(edit self, lines: [Run]) {
   @say(lines)
+  if @kept?.to is some(goal) { @keep(ways.find(@journey.plain, @journey.spot, goal)) }
   if @journey.ending() is some(ending) { @mode = :ended(ending) }
 }
 

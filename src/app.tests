@@ -222,3 +222,113 @@ test "a trip into the forest wins with her last hour and energy, and not with le
   var state = App { seed: 1, journey: nearly_there(energy, hours_left) }
   sees(edit state, "t\r", [outcome])
 }
+
+const esc = "\x1b"
+const no_goal = "She has no goal."
+
+test "a kept goal is followed a step at a time, and its way is worked out afresh" {
+  var state = after("t{esc}")
+  sees(edit state, "...", [" 375 ", "331 hours left"])
+  expect state.journey == after("dss").journey
+  sees(edit state, "w", [])
+  expect state.kept?.from == state.journey.spot and state.kept?.hours == 44
+  sees(edit state, "t", ["The walk takes 44 hours, and she'd arrive with 145 energy."])
+}
+
+test "the steps to a kept goal are just those by hand, news and all" {
+  setting_out = "dssdddddwdgssgdgde"
+  var state = after("{setting_out}t{esc}"), by_hand = after(setting_out)
+  while state.kept is some(way) {
+    sees(
+      edit by_hand,
+      match way.steps[0] {
+        :north => "w"
+        :south => "s"
+        :west => "a"
+        :east => "d"
+      },
+      [],
+    )
+    sees(edit state, ".", [])
+    expect App { ..state, kept: none } == by_hand
+  }
+
+  expect state.journey == after("{setting_out}t\r").journey
+}
+
+test "she turns to face a kept goal" {
+  var state = App.on(Floodplain.new(), 1)
+  sees(edit state, "iaat{esc}.", ["@~"])
+}
+
+test "the goal starts on the inspected spot, or else on the kept goal" {
+  expect after("tdd{esc}{each("", "m", "d ")}t").cursor() == Spot { x: 34, y: 34 }
+  expect after("tdd{esc}it").cursor() == after("i").cursor()
+}
+
+test "she has no goal at first, or after x, no way, reaching it or another trip" {
+  keys = each(
+    "",
+    "t{esc}tx",
+    "{rests(54)}t\rxiwat{esc}",
+    "t{esc}iwat{esc}",
+    "iwt{esc}",
+    "it{esc}.",
+    "it{esc}sw",
+    "t{esc}it\r",
+    "t{esc}iwt\r",
+  )
+  var state = after(keys)
+  sees(edit state, ".", [no_goal])
+  expect is_alike(state, after(keys))
+}
+
+test "a goal outlasts her other actions and screens, but not a new start" {
+  var state = after("t{esc}se ?xmxixqn")
+  expect state.kept?.to == quartz_bar
+  sees(edit state, "{rests(140)}{each("r", "n")}.", [no_goal])
+}
+
+test "a kept forest is whichever is nearest now" {
+  var state = App.on(Floodplain.new(), 1)
+  sees(edit state, "t{esc}ww", [])
+  expect state.kept?.to == Spot { x: 136, y: 18 } and state.kept?.hours == 134
+}
+
+test "a step to a kept goal is refused if it would lose, but a walking key takes it" {
+  (energy, hours_left, reason, ending) = each(
+    (10, 3, "she'd starve after 1 hour.", "Too hungry"),
+    (100, 2, "she'd run out of time after 1 hour.", "Too late"),
+  )
+  var state = App { seed: 1, journey: nearly_there(energy, hours_left) }
+  sees(edit state, "t{esc}.", ["2 steps to go"])
+  before = copy state
+  sees(edit state, ".", [reason])
+  expect is_alike(state, before)
+  sees(edit state, "d", [ending])
+}
+
+test "the last step to a kept forest wins with her last hour and energy" {
+  var state = App { seed: 1, journey: nearly_there(15, 3) }
+  sees(edit state, "t{esc}...", ["She made it"])
+  expect state.kept is none
+}
+
+test "whatever the keys, only her own actions lose the journey, and a kept way is the way now" (
+  choices: List<u8>,
+) {
+  var state = after(rests(100))
+  keys = "wasdeitttm....\r\rx{esc}{esc}"
+  for choice in choices.first_items(30) {
+    key = keys[Int(choice) % keys.size..][..1]
+    sees(edit state, key, ["Energy"])
+    if state.mode is :ended(_) {
+      expect "wasde".contains(key)
+      return
+    }
+
+    if state.kept is some(way) {
+      expect ways.find(state.journey.plain, state.journey.spot, way.to) == way
+    }
+  }
+}

@@ -127,6 +127,7 @@ fn key_line(mode: Mode) -> List<Run> {
       ("i", "nearby"),
       ("t", "next bar"),
       ("enter", "go"),
+      ("esc", "keep goal"),
       ("x", "no goal"),
     ]
     :choosing_stone(_) => [("↑↓", "choose a stone"), ("c", "cough it up"), ("esc", "keep them all")]

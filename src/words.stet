@@ -60,6 +60,10 @@ pub fn for_refused_trip(loss: Loss) -> Run { plain("She won't go: {for_loss(loss
 
 pub fn no_way() -> Run { plain("She can't go: there's no way there.") }
 
+pub fn no_goal() -> Run {
+  plain("She has no goal. Press t to choose one, and Esc to keep it.")
+}
+
 // A trip's meals are told together, so that they fit.
 pub fn for_trip(hours_taken: Int, events: [Event]) -> List<Run> {
   energy = events.sum(event => if event is :digested(meal, _) { meal.energy() } else { 0 })
