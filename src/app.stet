@@ -12,7 +12,7 @@ import ./words
 pub const news_lines = 2
 
 // `plan` is none if there's no way to the goal.
-pub data Planning { goal: Spot, plan: Plan? }
+pub data Planning { goal: Spot, plan: Plan?, on_whole_map: Bool }
 
 pub type Mode =
   | roaming
@@ -42,6 +42,10 @@ pub fn App.on(take plain: Floodplain, seed: Int) -> App {
 }
 
 pub fn App.show_help(edit self) { @mode = :help }
+
+pub fn App.shows_whole_map(self) -> Bool {
+  @mode is :overview | :planning(Planning { on_whole_map: true, .. })
+}
 
 // The spot that the map keeps in view, and that's described below it.
 pub fn App.focus(self) -> Spot { @cursor() else @journey.spot }
@@ -144,7 +148,8 @@ fn App.start_planning(edit self) {
 
 fn App.plan_for(edit self, goal: Spot) {
   if @mode is :planning(_) { @say([]) }  // A refusal fades, since it was about the last goal.
-  @mode = :planning(Planning { goal, plan: trips.plan(@journey, goal) })
+  @mode =
+    :planning(Planning { goal, plan: trips.plan(@journey, goal), on_whole_map: @shows_whole_map() })
 }
 
 fn App.press_planning(edit self, key: Key, planning: Planning) {
@@ -153,6 +158,8 @@ fn App.press_planning(edit self, key: Key, planning: Planning) {
   match key {
     :char('i') | :tab => @plan_for(@sight_after(goal))
     :char('t') => @plan_for(@landmark_after(goal))
+    :char('m') =>
+      @mode = :planning(Planning { ..planning, on_whole_map: not planning.on_whole_map })
     :enter => @go(planning.plan)
     :escape => @stop_planning(planning.plan?.way)
     :char('x') => @stop_planning(none)

@@ -332,3 +332,18 @@ test "whatever the keys, only her own actions lose the journey, and a kept way i
     }
   }
 }
+
+test "m switches maps, and planning begins on the map that she was on" {
+  (keys, is_whole) = each(("t", false), ("tm", true), ("tmm", false), ("mt", true), ("mtdat", true))
+  var state = after(keys)
+  screen = frame_after(edit state, "").text()
+  expect screen.contains("◆ quartz") == is_whole and screen.contains("Gut 0/12") != is_whole
+  expect screen.contains("Trip to") and not screen.contains("…")
+  sees(edit state, each("x", esc), ["Gut 0/12"])
+}
+
+test "the whole map has room for all of the plan, and for a refusal" {
+  var state = after("{rests(67)}itm")
+  sees(edit state, "", ["Trip to horsetail", "189 energy", "to spare", "11 of the horsetail's 45"])
+  sees(edit state, "tt\r", ["Trip to rough granite", "She won't go: she'd starve after 40 hours."])
+}

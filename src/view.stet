@@ -22,17 +22,18 @@ pub fn show(edit state: App) {
   })
 
   ui.styled_text(status(state.journey), wraps: false)
-  if state.mode is :overview {
+  if state.shows_whole_map() {
     ui.canvas((edit frame) => overview.draw_map(edit frame, state.journey))
   } else {
     surroundings(state)
-    if state.mode is :planning(planning) {
-      plan_view.show(state.journey, planning)
-      news(state, 1)  // The plan has taken the other line.
-    } else {
-      findings(state)
-      news(state, news_lines)
-    }
+  }
+
+  if state.mode is :planning(planning) {
+    plan_view.show(state.journey, planning)
+    news(state, 1)  // The plan has taken the other line.
+  } else if state.mode is not :overview {
+    findings(state)
+    news(state, news_lines)
   }
 
   ui.styled_text(key_line(state.mode), wraps: false)
@@ -126,6 +127,7 @@ fn key_line(mode: Mode) -> List<Run> {
       ("←↑↓→", "move"),
       ("i", "nearby"),
       ("t", "next bar"),
+      ("m", "map"),
       ("enter", "go"),
       ("esc", "keep goal"),
       ("x", "no goal"),
