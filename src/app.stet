@@ -47,6 +47,11 @@ pub fn App.shows_whole_map(self) -> Bool {
   @mode is :overview | :planning(Planning { on_whole_map: true, .. })
 }
 
+// The way that the maps mark.
+pub fn App.way(self) -> Way? {
+  if @mode is :planning(planning) { planning.plan?.way } else { @kept }
+}
+
 // The spot that the map keeps in view, and that's described below it.
 pub fn App.focus(self) -> Spot { @cursor() else @journey.spot }
 

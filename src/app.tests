@@ -347,3 +347,14 @@ test "the whole map has room for all of the plan, and for a refusal" {
   sees(edit state, "", ["Trip to horsetail", "189 energy", "to spare", "11 of the horsetail's 45"])
   sees(edit state, "tt\r", ["Trip to rough granite", "She won't go: she'd starve after 40 hours."])
 }
+
+test "the help or the key line shows each key for trips" {
+  (keys, texts) = each(
+    ("?", "Press t to plan a trip.|each . takes one step"),
+    ("i", "t plan a trip"),
+    ("m", "t trip"),
+    ("t", "←↑↓→ move|i nearby|t next bar|m map|enter go|esc keep goal|x no goal"),
+  )
+  var state = App.new(42)
+  sees(edit state, keys, texts.split('|').list())
+}

@@ -29,6 +29,13 @@ pub fn help(seed: Int) {
         colored("poorly ", looks.orange),
         colored("barely", looks.red),
       ])
+      ui.styled_text([
+        plain("Press "),
+        strong("t"),
+        plain(" to plan a trip. Enter sends her, or Esc keeps the goal (X), and then each "),
+        strong("."),
+        plain(" takes one step of the way (→)."),
+      ])
     })
   })
 }

@@ -13,6 +13,7 @@ pub const red = Color.rgb(255, 105, 105)
 pub const leaf = Color.rgb(96, 160, 80)
 pub const dust = Color.rgb(210, 160, 80)
 pub const parched = Color.rgb(96, 70, 30)
+pub const way_color = Color.rgb(255, 255, 255)
 
 pub const her_style = Style { color: :rgb(255, 245, 210), bold: true, reverse: true }
 pub const cursor_style = Style { color: :rgb(255, 130, 255), reverse: true, underline: true }

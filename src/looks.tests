@@ -44,3 +44,13 @@ test "every ground, stone and plant shows on both maps, wet or dry, however few 
   frame = frame_after(edit state, " ".repeat(each(0, 110)) + each("", "m"))
   expect invisible_marks(frame, each(ColorSupport.ansi16, :ansi256, :true_color)) == []
 }
+
+test "the way and the goal show on every ground, wet or dry, however few the colors" {
+  var land = Floodplain.new()
+  ground = each(Ground.all.filter(kind => kind.hours is not none))
+  for spot in floodplain.all_spots() { land.tile(spot).ground = ground }
+  var state = App.on(land, 1)
+  frame = frame_after(edit state, "{" ".repeat(each(0, 110))}idddddddt\x1b{each("", "m")}")
+  expect frame.text().contains("X") and frame.text().count("→") > 1
+  expect invisible_marks(frame, each(ColorSupport.ansi16, :ansi256, :true_color)) == []
+}

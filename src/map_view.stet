@@ -5,6 +5,7 @@ import ./floodplain { Spot, height, spot_at, width }
 import ./forecast
 import ./game { Game }
 import ./looks
+import ./marks { Mark }
 import ./plants { Plant }
 
 // Shows as much as fits. The focus is left of the middle, since most of what matters lies ahead.
@@ -14,11 +15,12 @@ pub fn draw(edit frame: Frame, state: App) {
   west = window_start(state.focus().x - columns / 3, columns, width)
   north = window_start(state.focus().y - frame.rows / 2, frame.rows, height)
   colors = Plant.all.map(plant => plant_color(journey, plant))
+  marked = Map.of_pairs(marks.along(state.way()))
 
   for row in 0..frame.rows {
     for column in 0..columns {
       spot = spot_at(west + column, north + row) else continue
-      var look = tile_look(journey, spot, colors)
+      var look = tile_look(journey, spot, colors, marked.get(spot))
       if spot == journey.spot {
         look = Run { text: if state.faces_west { "@~" } else { "~@" }, style: looks.her_style }
       }
@@ -38,22 +40,22 @@ fn plant_color(journey: Game, plant: Plant) -> Color {
   looks.verdict_color(forecast.verdict(due.meal))
 }
 
-fn tile_look(journey: Game, spot: Spot, plant_colors: [Color]) -> Run {
+fn tile_look(journey: Game, spot: Spot, plant_colors: [Color], mark: Mark?) -> Run {
   ground = looks.ground_look(journey.plain.tile(spot).ground)
   is_dry = spot.x < journey.dry_columns()
   background = if is_dry { looks.parched } else { ground.background }
 
   if journey.plant_at(spot) is some(plant) {
     style = Style { color: plant_colors[Int(plant)], background, bold: true }
-    return Run { text: looks.plant_symbol(plant), style }
+    return marks.on_thing(Run { text: looks.plant_symbol(plant), style }, mark)
   }
 
   if journey.best_stone_at(spot) is some(stone) {
     style = Style { color: looks.rock_color(stone.rock), background }
-    return Run { text: looks.rock_symbol(stone.rock), style }
+    return marks.on_thing(Run { text: looks.rock_symbol(stone.rock), style }, mark)
   }
 
   scatter = (spot.x * spot.x * 7 + spot.y * spot.y * 13 + spot.x * spot.y * 5) % 31
   style = Style { color: if is_dry { looks.dust } else { ground.color }, background }
-  Run { text: ground.marks[scatter % 4], style }
+  marks.on_ground(Run { text: ground.marks[scatter % 4], style }, mark)
 }

@@ -131,3 +131,111 @@ test "the strip at the top has each stream's rock, where its bar or its middle i
     expect strip[stream.bar?.x else stream.course[20]].text == looks.rock_symbol(stream.rock).trim()
   }
 }
+
+// From the start of floodplain 42 to its quartz bar.
+const to_the_quartz = "dssdddddddddddddddddsddssdddsssddddddsssssds"
+
+// The spots after the start that the keys lead through, each with the mark that it has when bare.
+fn marks_for(keys: Str) -> Map<Spot, Text> {
+  var marks = Map<Spot, Text>(), spot = floodplain.start
+  for key in keys.bytes {
+    (dx, dy, arrow) = match key {
+      'd' => (1, 0, "→")
+      'w' => (0, -1, "↑")
+      's' => (0, 1, "↓")
+      else => (-1, 0, "←")
+    }
+
+    if spot != floodplain.start { marks[spot] = arrow }
+    spot = Spot { x: spot.x + dx, y: spot.y + dy }
+  }
+
+  marks[spot] = "X"
+  marks
+}
+
+// Compares a place on a map with how it looked before there was a goal.
+fn check_mark(before: [Run], after: [Run], mark: Text?) {
+  symbol = mark else {
+    expect after == before
+    return
+  }
+
+  is_thing = before[0].style.bold
+    or before[0].text == "\""
+    or Rock.all.any(rock => looks.rock_symbol(rock).trim() == before[0].text)
+  expect text_of(after) == if is_thing { text_of(before) } else { symbol.pad_end(before.size) }
+  expect after[0].style.background == before[0].style.background
+  if is_thing {
+    expect after[0].style.color == before[0].style.color and after[0].style.underline
+  }
+
+  expect after[0].style.reverse == (symbol == "X" or before[0].text == "@")
+}
+
+test "the near map marks just the way to a kept goal, and hides no plant or stone" {
+  // This screen shows all of the way, from the plain's northwest corner.
+  size = (140, 49)
+  var state = App.new(42)
+  before = copy cells_of(frame_after(edit state, "", size))[2..]
+  after = copy cells_of(frame_after(edit state, "t\x1b", size))[2..]
+  marks = marks_for(to_the_quartz)
+  for y in 0..41 {
+    for x in 0..54 {
+      check_mark(before[y][2 * x..][..2], after[y][2 * x..][..2], marks.get(Spot { x, y }))
+    }
+  }
+}
+
+test "so does the whole map, at either scale" {
+  (size, scale, left) = each((roomy, 1, 0), ((80, 24), 2, 5))
+  var state = App.new(42)
+  before = copy cells_of(frame_after(edit state, "m", size))[1..]
+  after = copy cells_of(frame_after(edit state, "t\x1bm", size))[1..]
+  var marks = Map<(Int, Int), Text>()
+  for spot, mark in marks_for(to_the_quartz) {
+    marks[(left + spot.x / scale, spot.y / scale)] = mark
+  }
+
+  for row in 0..41 / scale {
+    for column in left..left + 140 / scale {
+      check_mark([before[row][column]], [after[row][column]], marks.get((column, row)))
+    }
+  }
+}
+
+test "both maps have arrows in each direction, and an X for a bare goal" {
+  var state = App.on(floodplain.Floodplain.new(), 1)
+  (keys, arrow) = each(("wwwwww", "↑"), ("ssssss", "↓"), ("dddddd", "→"), ("aaaaaa", "←"))
+  _ = frame_after(edit state, "dddddddddi{keys}t")
+  rows = cells_of(frame_after(edit state, each("", "m", "\x1b", "\x1bm")))
+  map = rows[1..17].map(row => text_of(row)).join("")
+  expect map.contains(arrow) and map.count("X") == 1 and map.contains("@")
+}
+
+test "the way is still on the map after a step off it, and is gone once the goal is" {
+  var state = App.new(42)
+  map = each("", "m")
+  expect frame_after(edit state, "t\x1b...w{map}").text().count("→") > 10
+  expect frame_after(edit state, "tx{map}").text().count("→") <= 1  // The key line may have one.
+}
+
+test "the cursor marks the goal that's being planned, even if there's no way to it" {
+  (keys, text) = each(("t", "◆ "), ("tm", "◆"), ("iwat", "≈≈"), ("iwatm", " "), ("iwt", "~@"))
+  var state = App.new(42)
+  cells = cells_of(frame_after(edit state, keys)).flat_map(row => row)
+  expect text_of(cells.filter(cell => cell.style == looks.cursor_style)) == text
+}
+
+test "no way hides her or a bar's name on the smaller map above a plan" {
+  var state = App.new(each(each(0..20), 202, 1375))
+  bars = state.journey.plain.streams.filter(stream => stream.bar is not none)
+  _ = frame_after(edit state, "m")
+  for _ in 0..=bars.size {
+    map = frame_after(edit state, "t").text().lines()[1..17].join("\n")
+    expect map.contains("@")
+    for rock in [Rock.quartz, :granite] {
+      expect map.count(rock.name) == bars.count(stream => stream.rock == rock)
+    }
+  }
+}

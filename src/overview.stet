@@ -1,8 +1,10 @@
 // The whole floodplain at once, for planning detours.
 import extra/tui { Frame, Run, Style }
+import ./app { App }
 import ./floodplain { Ground, Spot, forest_edge, height, spot_at, width }
 import ./game { Game }
 import ./looks
+import ./marks { Mark }
 
 // One row from west to east: the drought, her, each stream's stones and the forest.
 pub fn draw_route(edit frame: Frame, journey: Game) {
@@ -29,10 +31,18 @@ pub fn draw_route(edit frame: Frame, journey: Game) {
 }
 
 // Each cell stands for a block of tiles, as small as lets the plain fit.
-pub fn draw_map(edit frame: Frame, journey: Game) {
+pub fn draw_map(edit frame: Frame, state: App) {
+  journey = state.journey
   if frame.columns == 0 or frame.rows == 0 { return }
   (across, down) = (width.ceil_div(frame.columns), height.ceil_div(frame.rows))
-  left = (frame.columns - width.ceil_div(across)) / 2
+  sheet = Sheet {
+    left: (frame.columns - width.ceil_div(across)) / 2,
+    marked: Map.of(
+      marks.along(state.way()),
+      ((spot, mark)) => ((spot.x / across, spot.y / down), mark),
+    ),
+    cursor: state.cursor().map(spot => (spot.x / across, spot.y / down)),
+  }
 
   for row in 0..height.ceil_div(down) {
     for column in 0..width.ceil_div(across) {
@@ -40,8 +50,8 @@ pub fn draw_map(edit frame: Frame, journey: Game) {
         across * down,
         at => spot_at(column * across + at % across, row * down + at / across),
       )
-      look = block_look(journey, block.filter_map(spot => spot))
-      frame.put(left + column, row, look.text, look.style)
+      look = block_look(journey, block.filter_map(spot => spot), sheet.marked.get((column, row)))
+      sheet.put(edit frame, column, row, look)
     }
   }
 
@@ -54,8 +64,9 @@ pub fn draw_map(edit frame: Frame, journey: Game) {
     }
 
     for y in 3..height by 8 {
-      frame.put(
-        left + stream.course[y] / across,
+      sheet.write(
+        edit frame,
+        stream.course[y] / across,
         y / down,
         looks.rock_symbol(stream.rock).trim(),
         style,
@@ -76,17 +87,33 @@ pub fn draw_map(edit frame: Frame, journey: Game) {
     }
 
     if bars.any(next => next.y / down == row and 0 < next.x / across - column <= name.size + 1) {
-      frame.put(left + column - name.size - 1, row, "{name} {symbol}", style)
+      sheet.write(edit frame, column - name.size - 1, row, "{name} {symbol}", style)
     } else {
-      frame.put(left + column, row, "{symbol} {name}", style)
+      sheet.write(edit frame, column, row, "{symbol} {name}", style)
     }
   }
 
-  frame.put(left + journey.spot.x / across, journey.spot.y / down, "@", looks.her_style)
+  sheet.write(edit frame, journey.spot.x / across, journey.spot.y / down, "@", looks.her_style)
+}
+
+// Where the map begins on the screen, and the columns and rows of it that are marked.
+data Sheet { left: Int, marked: Map<(Int, Int), Mark>, cursor: (Int, Int)? }
+
+fn Sheet.put(self, edit frame: Frame, column: Int, row: Int, look: Run) {
+  style = if @cursor == (column, row) { looks.cursor_style } else { look.style }
+  frame.put(@left + column, row, look.text, style)
+}
+
+// The text stays whole, and the marks under it show through.
+fn Sheet.write(self, edit frame: Frame, column: Int, row: Int, text: Str, style: Style) {
+  for at, char in text.char_list() {
+    look = marks.on_thing(Run { text: "{char}", style }, @marked.get((column + at, row)))
+    @put(edit frame, column + at, row, look)
+  }
 }
 
 // A stream always shows, though it may be only a corner of the block.
-fn block_look(journey: Game, block: [Spot]) -> Run {
+fn block_look(journey: Game, block: [Spot], mark: Mark?) -> Run {
   grounds = block.map(spot => journey.plain.tile(spot).ground)
   commonest = Ground.all.max_by(ground => grounds.count(other => other == ground))
     else panic("there are kinds of ground")
@@ -96,9 +123,12 @@ fn block_look(journey: Game, block: [Spot]) -> Run {
   background = if is_dry { looks.parched } else { look.background }
 
   if ground is :meadow and block.any(spot => journey.plant_at(spot) is not none) {
-    return Run { text: "\"", style: Style { color: looks.leaf, background } }
+    return marks.on_thing(Run { text: "\"", style: Style { color: looks.leaf, background } }, mark)
   }
 
   color = if is_dry { looks.dust } else { look.color }
-  Run { text: "{look.marks[0].char_list()[0]}", style: Style { color, background } }
+  marks.on_ground(
+    Run { text: "{look.marks[0].char_list()[0]}", style: Style { color, background } },
+    mark,
+  )
 }

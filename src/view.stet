@@ -23,7 +23,7 @@ pub fn show(edit state: App) {
 
   ui.styled_text(status(state.journey), wraps: false)
   if state.shows_whole_map() {
-    ui.canvas((edit frame) => overview.draw_map(edit frame, state.journey))
+    ui.canvas((edit frame) => overview.draw_map(edit frame, state))
   } else {
     surroundings(state)
   }
