@@ -11,8 +11,9 @@ import ./words
 
 pub const news_lines = 2
 
-// `plan` is none if there's no way to the goal.
-pub data Planning { goal: Spot, plan: Plan?, on_whole_map: Bool }
+// `plan` is none if there's no way to the goal. `refusal` says why she didn't go, until the goal
+// moves.
+pub data Planning { goal: Spot, plan: Plan?, on_whole_map: Bool, refusal: Run? = none }
 
 pub type Mode =
   | roaming
@@ -152,7 +153,6 @@ fn App.start_planning(edit self) {
 }
 
 fn App.plan_for(edit self, goal: Spot) {
-  if @mode is :planning(_) { @say([]) }  // A refusal fades, since it was about the last goal.
   @mode =
     :planning(Planning { goal, plan: trips.plan(@journey, goal), on_whole_map: @shows_whole_map() })
 }
@@ -165,7 +165,7 @@ fn App.press_planning(edit self, key: Key, planning: Planning) {
     :char('t') => @plan_for(@landmark_after(goal))
     :char('m') =>
       @mode = :planning(Planning { ..planning, on_whole_map: not planning.on_whole_map })
-    :enter => @go(planning.plan)
+    :enter => @go(planning)
     :escape => @stop_planning(planning.plan?.way)
     :char('x') => @stop_planning(none)
     else => {}
@@ -190,13 +190,20 @@ fn App.step_toward_goal(edit self) {
   @catch_up(@journey.history[known..].map(words.for_event))
 }
 
-fn App.go(edit self, plan: Plan?) {
-  way = plan?.way else return @say([words.no_way()])
+fn App.go(edit self, planning: Planning) {
+  way = planning.plan?.way else return @refuse(planning, words.no_way())
   (set_out, known) = (@journey.hour, @journey.history.size)
-  trips.go(edit @journey, way.steps) catch loss { return @say([words.for_refused_trip(loss)]) }
+  trips.go(edit @journey, way.steps) catch loss {
+    return @refuse(planning, words.for_refused_trip(loss))
+  }
+
   for step in way.steps { @face(step) }
   @stop_planning(none)
   @catch_up(words.for_trip(@journey.hour - set_out, @journey.history[known..]))
+}
+
+fn App.refuse(edit self, planning: Planning, refusal: Run) {
+  @mode = :planning(Planning { ..planning, refusal })
 }
 
 // The next gravel bar to the east, then the forest, and then the first bar again.

@@ -190,7 +190,10 @@ test "a trip that can't be made is refused with the reason, and planning goes on
   )
   var state = after(keys)
   sees(edit state, "\r", [reason])
-  expect is_alike(state, after(keys))
+  expect state.journey == after(keys).journey and state.cursor() == after(keys).cursor()
+
+  // The reason isn't left under the plan for another goal.
+  expect not frame_after(edit state, each("d", "t", "xt")).text().contains(reason)
 }
 
 test "she arrives with her last unit of energy" {

@@ -9,10 +9,15 @@ import ./plants { Plant }
 import ./trips { Onward, Plan, Prospect }
 import ./words { hours }
 
+// This takes just the rows that the report and the news do, so that her gut still fits.
 pub fn show(journey: Game, planning: Planning) {
   place = inspect.report(journey, planning.plan?.way.to else planning.goal).title
   ui.panel("Trip to {place}", height: :fixed(5), padding: (1, 0), () => {
     for line in lines(planning.plan) { ui.styled_text([line], wraps: false) }
+  })
+
+  ui.column(height: :fixed(1), padding: (1, 0), () => {
+    if planning.refusal is some(line) { ui.styled_text([line], wraps: false) }
   })
 }
 

@@ -30,10 +30,8 @@ pub fn show(edit state: App) {
 
   if state.mode is :planning(planning) {
     plan_view.show(state.journey, planning)
-    news(state, 1)  // The plan has taken the other line.
   } else if state.mode is not :overview {
-    findings(state)
-    news(state, news_lines)
+    report_and_news(state)
   }
 
   ui.styled_text(key_line(state.mode), wraps: false)
@@ -54,7 +52,7 @@ fn surroundings(state: App) {
   })
 }
 
-fn findings(state: App) {
+fn report_and_news(state: App) {
   report = if state.mode is :choosing_from_pile(at) {
     inspect.pile_report(state.journey, at)
   } else {
@@ -65,11 +63,9 @@ fn findings(state: App) {
     ui.styled_text([report.finding], wraps: false)
     ui.styled_text([report.detail], wraps: false)
   })
-}
 
-fn news(state: App, lines: Size) {
-  ui.column(height: :fixed(lines), padding: (1, 0), () => {
-    for line in state.news.last_items(lines) { ui.styled_text([line], wraps: false) }
+  ui.column(height: :fixed(news_lines), padding: (1, 0), () => {
+    for line in state.news { ui.styled_text([line], wraps: false) }
   })
 }
 
