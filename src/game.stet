@@ -127,6 +127,7 @@ pub fn Game.act(edit self, action: Action) {
 
   // What she swallows is what left the ground, and the rest of the land stays as it was.
   claim if succeeds { has_moved(old self, self, action) }
+  claim if action is :walk(_) { @plain == old @plain }
 
   // Her gut churns once for each hour that passes, and each hour costs what the rules say.
   claim if succeeds { @condition() == (old self).condition_after(action) }

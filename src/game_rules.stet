@@ -31,10 +31,10 @@ pub spec fn Condition.after_hour(self, cost: Int) -> Condition {
   }
 }
 
-spec fn Condition.is_spent(self) -> Bool { @energy == 0 or @hour == 14 * 24 }
+pub spec fn Condition.is_spent(self) -> Bool { @energy == 0 or @hour == 14 * 24 }
 
 // A step into mud or a stream takes a second hour, unless the first was her last.
-spec fn Condition.after_step(self, ground: Ground) -> Condition {
+pub spec fn Condition.after_step(self, ground: Ground) -> Condition {
   cost = 5 + @gut.weight()
   first = @after_hour(cost)
   if ground is :mud | :stream and not first.is_spent() { first.after_hour(cost) } else { first }

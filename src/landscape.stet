@@ -24,6 +24,7 @@ const farthest_bar = 17
 
 pub fn generate(seed: Int) -> Floodplain {
   // There's a way across.
+  claim has_forest(result)
   claim any spot: Spot {
     spot.x == forest_edge and result.tile(spot).ground is :forest and can_reach(result, spot)
   }

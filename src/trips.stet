@@ -1,9 +1,11 @@
 // What a trip to a goal would come to, and sending her on it.
-import ./floodplain { Direction, Spot }
+part trip_rules
+
+import ./floodplain { Direction, Floodplain, Spot }
 import ./forecast
-import ./game { Ending, Game, deadline }
+import ./game { Condition, Ending, Game, deadline }
 import ./plants { Plant }
-import ./ways { Way }
+import ./ways { Walk, Way }
 
 // She'd starve or run out of time, after this many hours.
 pub data Loss { ending: Ending, hours: Int }
@@ -24,6 +26,32 @@ pub data Plan {
 
 // Returns none if there's no way.
 pub fn plan(journey: Game, goal: Spot) -> Plan? {
+  claim (result is none) == (ways.find(journey.plain, journey.spot, goal) is none)
+  claim if result is some(found) { found.way == ways.find(journey.plain, journey.spot, goal) }
+
+  // The energy, or how and when she'd lose, is what the game's rules lead to.
+  claim if result is some(found) {
+    spec end = after_steps(journey, found.way.steps)
+    match found.arrival {
+      :with_energy(energy) => not end.is_lost() and energy == end.condition.energy
+      :lost(lost) => tells_of(lost, journey, end)
+    }
+  }
+
+  // The detour and the hours to spare go by the quickest walks to the forest.
+  claim if result is some(found) and found.onward is some(rest) {
+    spec by_goal = 14 * 24 - journey.hour - rest.hours_to_spare
+    is_fewest_to_forest(journey.plain, found.way.to, by_goal - found.way.hours)
+      and is_fewest_to_forest(journey.plain, journey.spot, by_goal - rest.detour)
+  }
+
+  claim if result is some(found) and found.onward is none {
+    is_cut_off(journey.plain, found.way.to) or is_cut_off(journey.plain, journey.spot)
+  }
+
+  // Just a living plant is judged.
+  claim if result is some(found) { found.plant?.0 == journey.living_plant(found.way.to) }
+
   way = try ways.find(journey.plain, journey.spot, goal)
   after = walked(journey, way.steps)
   arrival: Arrival = if loss(journey, after) is some(lost) {
@@ -37,9 +65,18 @@ pub fn plan(journey: Game, goal: Spot) -> Plan? {
 }
 
 fn onward(journey: Game, way: Way) -> Onward? {
-  hours = way.hours + (try ways.find(journey.plain, way.to, ways.forest)).hours
-  direct = try ways.find(journey.plain, journey.spot, ways.forest)
-  Onward { detour: hours - direct.hours, hours_to_spare: deadline - journey.hour - hours }
+  hours = way.hours + try hours_to_forest(journey.plain, way.to)
+  direct = try hours_to_forest(journey.plain, journey.spot)
+  Onward { detour: hours - direct, hours_to_spare: deadline - journey.hour - hours }
+}
+
+fn hours_to_forest(plain: Floodplain, from: Spot) -> Int? {
+  claim if result is some(hours) { is_fewest_to_forest(plain, from, hours) }
+  claim if result is none { is_cut_off(plain, from) }
+
+  way = try ways.find(plain, from, ways.forest)
+  prove ways.hours_by(plain, from, Walk { steps: way.steps }.steps, ways.forest) == way.hours
+  way.hours
 }
 
 // The walk doesn't change what the plant yields, since the food ahead wears her stones just as
@@ -52,6 +89,19 @@ fn prospect(journey: Game, way: Way, plant: Plant) -> Prospect {
 
 // Takes all of the steps, or fails with the Loss that they'd lead to and takes none.
 pub fn go(edit journey: Game, steps: [Direction]) {
+  // It's refused just if those steps by hand would lose, and then costs her nothing.
+  spec by_hand = after_steps(old journey, steps)
+  claim fails == by_hand.is_lost()
+  claim if fails { identical(journey, old journey) }
+
+  // She ends up as she would by hand, and the land is as it was.
+  claim if succeeds {
+    progress_of(journey) == by_hand and journey.plain == old journey.plain
+  }
+
+  // Whatever those rules say, it never loses the journey.
+  claim if succeeds { journey.ending() is none | some(:crossed) }
+
   after = walked(journey, steps)
   if loss(journey, after) is some(lost) { fail lost }
   journey = after
@@ -59,8 +109,13 @@ pub fn go(edit journey: Game, steps: [Direction]) {
 
 // The journey as these steps would leave it. It may end before the last of them.
 fn walked(take journey: Game, steps: [Direction]) -> Game {
-  for step in steps {
-    if journey.ending() is not none { break }
+  claim progress_of(result) == after_steps(old journey, steps) and result.plain == old journey.plain
+
+  for done, step in steps {
+    invariant progress_of(journey) == after_steps(old journey, steps[..done])
+    invariant journey.plain == old journey.plain
+
+    if journey.ending() is not none { continue }
     journey.act(:walk(step)) catch _ { panic("a way is open to her") }
   }
 

@@ -26,7 +26,7 @@ spec fn Trail.crosses(self, plain: Floodplain) -> Bool {
   @is_clear(plain) and start.x + @rows.size - 1 == forest_edge
 }
 
-spec fn has_forest(plain: Floodplain) -> Bool {
+pub spec fn has_forest(plain: Floodplain) -> Bool {
   every spot: Spot {
     if spot.x >= forest_edge { plain.tile(spot).ground is :forest }
   }
