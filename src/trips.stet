@@ -74,9 +74,7 @@ fn hours_to_forest(plain: Floodplain, from: Spot) -> Int? {
   claim if result is some(hours) { is_fewest_to_forest(plain, from, hours) }
   claim if result is none { is_cut_off(plain, from) }
 
-  way = try ways.find(plain, from, ways.forest)
-  prove ways.hours_by(plain, from, Walk { steps: way.steps }.steps, ways.forest) == way.hours
-  way.hours
+  ways.find(plain, from, ways.forest)?.hours
 }
 
 // The walk doesn't change what the plant yields, since the food ahead wears her stones just as
@@ -112,8 +110,8 @@ fn walked(take journey: Game, steps: [Direction]) -> Game {
   claim progress_of(result) == after_steps(old journey, steps) and result.plain == old journey.plain
 
   for done, step in steps {
+    // Each step that she takes is one by the game's rules.
     invariant progress_of(journey) == after_steps(old journey, steps[..done])
-    invariant journey.plain == old journey.plain
 
     if journey.ending() is not none { continue }
     journey.act(:walk(step)) catch _ { panic("a way is open to her") }

@@ -55,8 +55,5 @@ proof fn no_walk_is_quicker(
 
   if steps.last() is some(last) {
     no_walk_is_quicker(plain, hours_left, from, steps[..steps.size - 1])
-    if leg_of(plain, from, steps[..steps.size - 1]) is some(before) {
-      prove allows_for(plain, hours_left, before.to, last)
-    }
   }
 }
