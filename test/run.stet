@@ -1,4 +1,4 @@
-// Plays a whole journey in the built program, PROGRAM, on a terminal of its own.
+// Plays a whole journey and then a trip in the built program, PROGRAM, on a terminal of its own.
 import exec
 import net
 import settings
@@ -42,7 +42,13 @@ fn main() {
   wait_for(terminal, edit screen, "0 steps to go · 91 hours left")
   terminal.add("n".bytes)
   wait_for(terminal, edit screen, "134 steps to go · 336 hours left")
-  terminal.add("q".bytes)
+
+  // The goal goes to the far corner, which makes the longest plans, and then back to the first bar.
+  terminal.add("tm{"d".repeat(110)}{"s".repeat(41)}".bytes)
+  wait_for(terminal, edit screen, "Trip to evergreen forest")
+  terminal.add("t\r".bytes)
+  wait_for(terminal, edit screen, "and her meals yield 0 energy on the way.")
+  terminal.add("qq".bytes)
 
   // Read to the end, since it can't end while the terminal's buffer is full.
   while tasks.limit_waits(10s, () => terminal.next()) is not none {}
