@@ -197,7 +197,7 @@ test "the ending stays until another journey is chosen" {
 
 test "no keys can upset it" (choices: List<u8>) {
   var state = picnic()
-  keys = "wasdddeeggcci\t\rm ?x\x1b"
+  keys = "wasdddeeggcci\t\rm ?x\x1btt."
   for choice in choices.first_items(40) {
     at = Int(choice) % keys.size
     expect screen_of(edit state, keys[at..at + 1]).contains("Energy")
@@ -206,7 +206,8 @@ test "no keys can upset it" (choices: List<u8>) {
 
 test "a screen of any size can be drawn" (columns: u8, rows: u8) {
   var state = App.new(1)
-  expect screen_of(edit state, each("", "m", "?"), (Int(columns), Int(rows))).lines().size
+  expect screen_of(edit state, each("", "m", "?", "t", "tm", "t\x1bm"), (Int(columns), Int(rows)))
+      .lines().size
     <= max(rows, 1)
 }
 
@@ -231,7 +232,7 @@ test "no key that's pressed in the help, the map, inspecting or the question cos
   var state = picnic()
   _ = screen_of(edit state, "gg")
   before = copy state.journey
-  keys = "wasdegci\t\rm ?qyn\x1b"
+  keys = "wasdegci\t\rm ?qyn\x1bt."
   at = each(0..keys.size)
   _ = screen_of(edit state, "{each("?", "m", "i", "q")}{keys[at..at + 1]}")
   expect state.journey == before
