@@ -40,6 +40,6 @@
 - The detour is the walk's hours, plus the fewest from the goal to the forest, less the fewest from her to the forest. The hours to spare count only walking.
 - Whether a plant will have withered goes by the hours of the whole walk, even if she wouldn't last it. One that has already withered isn't mentioned, and a plan with no way says only that.
 - On a trip she eats and gulps nothing. The news gives its hours and the whole yield of the meals that left, even what she was too full to store, and says if a stone wore smooth.
-- A trip with no way, or on which she'd starve or run out of time, is refused with the reason, and planning goes on. A trip to her own spot costs nothing.
+- A trip with no way, or on which she'd starve or run out of time, is refused with the reason, and planning goes on. The reason shows below the plan, in place of the news, until the goal moves. A trip to her own spot costs nothing.
 - A goal is kept only if there's a way to it and she isn't on it. Its way is worked out afresh after each action. It's dropped when she reaches it, goes on any trip or starts again.
 - A step toward a kept goal is refused if it would lose the journey. The walking keys take even a fatal step.

@@ -18,12 +18,27 @@ It needs a UTF-8 terminal of at least 80 by 24, and shows more of the land in a 
 | `c` | offers her poorest stone. `↑` and `↓` choose another, and `c` or Enter coughs it up |
 | space | rests for an hour |
 | `i` or Tab | inspects the nearest plant or stone that isn't at her feet, and then the next, up to 12 steps away. The arrows look anywhere |
+| `t` | plans a trip, also from inspecting or the whole map |
+| `.` | takes one step toward the kept goal |
 | `m`, `?`, `q` | shows the whole floodplain, shows the help, quits |
 
 A plant's color shows how well her present stones would grind it, from green to red, and inspecting it gives the exact energy. Swallow two or three sandstones at the first stream, and then look at the map for quartz or granite. Keep some food in her gut for the bare stretches, and cough up a stone once it grinds too little for its weight.
 
+### Trips
+A plan gives the hours of the quickest way to its goal, her energy on arrival, the detour, the hours that she'd have to spare at the forest, and what a plant there would yield. The maps show the way with arrows and the goal with an X. Plants, stones and names on the way are underlined instead, and one at the goal is highlighted.
+
+| Key | While planning |
+|-|-|
+| arrows, `wasd` or `hjkl` | moves the goal a tile |
+| `i` or Tab | moves it through the nearby plants and stones |
+| `t` | moves it to the next gravel bar east, then the forest, and then the first bar |
+| `m` | switches maps |
+| Enter | walks her all the way, eating nothing, unless she'd starve or run out of time |
+| Esc | leaves and keeps the goal, so that she can forage on the way |
+| `x` | leaves with no goal |
+
 ## What's proved
-The claims compare the code with rules that are written apart from it, in src/digestion.stet, src/game_rules.stet, src/landscape_rules.stet and src/routes.stet. Both read the same tables of plants and rocks, so no proof says that the numbers in those are right.
+The claims compare the code with rules that are written apart from it, in src/digestion.stet, src/game_rules.stet, src/landscape_rules.stet, src/routes.stet, src/way_rules.stet and src/trip_rules.stet. Both read the same tables of plants and rocks, so no proof says that the numbers in those are right.
 
 **Her gut**
 - Stones and food never take more than her stomach's 12 units of room, and the gut accepts whatever fits.
@@ -43,6 +58,13 @@ The claims compare the code with rules that are written apart from it, in src/di
 - The hours are those that the food ahead still needs, plus the plant's own. That they come true when she has to wait for room is only tested.
 - The forecast for the meals in her gut gives each its real grinding and hour. Showing each beside the right meal is only tested.
 
+**Trips**
+- The way that's found takes her to the goal in the hours that it says, and no walk is quicker. If none is found, there's none. Her choice among equally quick steps is only tested.
+- If she goes as soon as she has planned, she arrives at the goal in the plan's hours with its energy. The plant there is alive or withered as it said, and her stones would get that energy from it, or leave no room for it (src/proofs/trips.stet). If the plan says that she'd starve or run out of time, the rules lead to that after those hours, and the trip is refused.
+- The detour and the hours to spare go by the quickest walks to the forest.
+- A trip, or a step toward a kept goal, leaves her place, energy, hour, stones, food and meals as the game's rules for those steps would, and the land as it was. It's refused just when those steps would lose the journey, and then it changes nothing.
+- All of that is about finding, planning and walking a way. That the keys pass on the right goal and steps, and that the screen shows the plan, are only tested.
+
 **Every floodplain**
 - There's a way on foot from the start to the forest, and to every tile of every streambed. That's about the ground alone, and not whether her time and energy would last.
 - At the start, stones lie only in streambeds, and quartz and granite only on the gravel bar of a stream that's listed with that rock.
@@ -51,10 +73,12 @@ The claims compare the code with rules that are written apart from it, in src/di
 ## What's only tested
 - On the screen, the gut's rows, the plants' colors and what inspecting says are set beside what her gut then really does, for generated stones and meals.
 - The maps show each tile, the drought, the bars and her where they are, on 10 floodplains. The bars' names stay whole beside a near stream, and every mark shows with 16 colors.
+- The way agrees with a separate, plain search, step for step. A trip leaves the rest as the walking keys would too, such as the order in her gut and the way that she faces.
+- Choosing, keeping and dropping a goal, the plan's words at 80 by 24, and the news of a trip. Both maps mark just the way and the goal, and the marks hide no plant, stone or name.
 - The keys let her choose any stone of a pile that fits.
 - The whole game agrees with a separate, plain model, on all kinds of ground, through the drought and to each ending. That also covers the place that a stone keeps among the food as the gut churns.
 - Simple automatic players can win each of the first 200 floodplains. Of 40, they win none without stones, and more if they detour for good ones. A search that was run once, and isn't kept, found a win on all of the 100,000 floodplains that a random start draws from. A win isn't promised for every one.
 - Plants are tougher in the east, and a seed always gives the same floodplain.
-- The keys, the messages and the rest of the screens, that looking costs her nothing, and one whole journey in the built program.
+- The keys, the messages and the rest of the screens, that looking costs her nothing, and one whole journey and a trip in the built program.
 
 The proofs are about calls that return, and don't rule out a panic. Indexes and arithmetic that aren't proved safe are checked at run time.
