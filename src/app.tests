@@ -317,10 +317,13 @@ test "the last step to a kept forest wins with her last hour and energy" {
   expect state.kept is none
 }
 
-test "whatever the keys, only her own actions lose the journey, and a kept way is the way now" (
+test "only a key for her own action can lose, and a kept way is the way now" (
+  energy: u8,
   choices: List<u8>,
 ) {
-  var state = after(rests(100))
+  set_time_limit(120s)
+  journey = midway(landscape.generate(42), start, 1 + Int(energy) % 100, 236, Gut.new())
+  var state = App { seed: 42, journey }
   keys = "wasdeitttm....\r\rx{esc}{esc}"
   for choice in choices.first_items(30) {
     key = keys[Int(choice) % keys.size..][..1]

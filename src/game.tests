@@ -9,6 +9,8 @@ fn game_on(tiles: [Tile]) -> Game {
 
 // Puts her in the middle of a journey, for the tests of other modules.
 pub fn midway(plain: Floodplain, spot: Spot, energy: Int, hours_left: Int, stomach: Gut) -> Game {
+  require 0 <= energy <= max_energy and 0 <= hours_left <= deadline
+
   history = stomach.foods().map(food => Event.ate(food.plant))
   Game { plain, spot, stomach, energy, hour: deadline - hours_left, history }
 }
