@@ -1,7 +1,8 @@
 # Notes
 
 ## Open questions about the spec
-- What should Esc do to a goal that was already kept, when the new one has no way? Here she's left with no goal, since planning always replaces the kept one. It could go back to the earlier goal instead.
+- Should a trip to eat be refused if she'd survive the walk, but starve or run out of time in the hour of eating? The ticket doesn't list that refusal. Here it's refused, even for a plant at her feet, since a trip never loses the journey (rule 9). `e` while she roams still takes that hour.
+- Should she still have her kept goal after a trip to eat has led over it? Here she has reached it, so it's dropped, as it would be by hand (rule 9). It could stay, so that `.` takes her back to it.
 
 ## Rules that must always hold
 1. Stones and food together never take more room than her stomach has, and whatever fits can be swallowed.
@@ -14,6 +15,8 @@
 8. The plan tells the truth. If she goes now, she arrives in those hours with that energy, and finds the plant as it said.
 9. A trip leaves everything just as the same steps by hand would, and never loses the journey.
 10. No way on foot is quicker than the one shown, and "no way" means that there's none.
+11. On a trip to eat, she eats the chosen plant and nothing else, and with the same stones it yields what inspecting said.
+12. A refused trip to eat costs her nothing, and leaves her kept goal as it was.
 
 ## Other rules
 - Time passes only when she acts. Eating, gulping, coughing and resting each take an hour and 3 energy. Inspecting, planning, the map and the help are free.
@@ -39,7 +42,10 @@
 - The plan says that she'd starve or run out of time even if that's in the hour that she arrives, unless she arrives in the forest. If both come in the same hour, she'd starve.
 - The detour is the walk's hours, plus the fewest from the goal to the forest, less the fewest from her to the forest. The hours to spare count only walking.
 - Whether a plant will have withered goes by the hours of the whole walk, even if she wouldn't last it. One that has already withered isn't mentioned, and a plan with no way says only that.
-- On a trip she eats and gulps nothing. The news gives its hours and the whole yield of the meals that left, even what she was too full to store, and says if a stone wore smooth.
+- On a trip by Enter she eats and gulps nothing. The news gives its hours and the whole yield of the meals that left, even what she was too full to store, and says if a stone wore smooth.
 - A trip with no way, or on which she'd starve or run out of time, is refused with the reason, and planning goes on. The reason shows below the plan, in place of the news, until the goal moves. A trip to her own spot costs nothing.
-- A goal is kept only if there's a way to it and she isn't on it. Its way is worked out afresh after each action. It's dropped when she reaches it, goes on any trip or starts again.
+- A trip to eat takes the quickest way, and ends with the usual hour of eating. Afterward she's roaming. Its news names the plant, and is otherwise a trip's, with the hour of eating counted. The plan's figures are those of the walk alone.
+- A trip to eat is refused for the first of these that applies: Enter would be refused, no plant is growing there, the plant will have withered when she arrives, it won't fit in her gut then, or the hour of eating would lose the journey. She doesn't wait for room, but a meal that leaves during the walk makes some. Inspecting or planning goes on, and the reason shows in place of the news until the spot or the goal moves.
+- A goal is kept only if there's a way to it and she isn't on it. Esc on a goal with no way leaves her with the one that she had kept before, if any.
+- A kept goal's way is worked out afresh after each action. The goal is dropped when she reaches it, even in passing on a trip to eat, and when she goes on a trip by Enter or starts again.
 - A step toward a kept goal is refused if it would lose the journey. The walking keys take even a fatal step.
