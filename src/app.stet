@@ -166,7 +166,7 @@ fn App.press_planning(edit self, key: Key, planning: Planning) {
     :char('m') =>
       @mode = :planning(Planning { ..planning, on_whole_map: not planning.on_whole_map })
     :enter => @go(planning)
-    :escape => @stop_planning(planning.plan?.way)
+    :escape => @stop_planning(planning.plan?.way else @kept)
     :char('x') => @stop_planning(none)
     else => {}
   }

@@ -269,12 +269,12 @@ test "the goal starts on the inspected spot, or else on the kept goal" {
   expect after("tdd{esc}it").cursor() == after("i").cursor()
 }
 
-test "she has no goal at first, or after x, no way, reaching it or another trip" {
+test "she has no goal at first, or after x, only one with no way, reaching it or Enter" {
   keys = each(
     "",
     "t{esc}tx",
+    "t{esc}iwatx",
     "{rests(54)}t\rxiwat{esc}",
-    "t{esc}iwat{esc}",
     "iwt{esc}",
     "it{esc}.",
     "it{esc}sw",
@@ -284,6 +284,14 @@ test "she has no goal at first, or after x, no way, reaching it or another trip"
   var state = after(keys)
   sees(edit state, ".", [no_goal])
   expect is_alike(state, after(keys))
+}
+
+test "Esc on a goal with no way leaves her with the goal that she had kept" {
+  var state = after("t{esc}")
+  sees(edit state, "iwat", ["Trip to deep pool", "There's no way there on foot."])
+  sees(edit state, esc, [])
+  expect state == after("t{esc}")
+  sees(edit state, ".", [" 390 ", "133 steps to go · 334 hours left"])
 }
 
 test "a goal outlasts her other actions and screens, but not a new start" {
