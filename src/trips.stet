@@ -1,4 +1,4 @@
-// What a trip to a goal would come to, and sending her on it.
+// What a trip to a goal would come to, and sending her on it, perhaps to eat the plant there.
 part trip_rules
 
 import ./floodplain { Direction, Floodplain, Spot }
@@ -23,6 +23,9 @@ pub data Plan {
   onward: Onward?,            // none if she's cut off from the forest
   plant: (Plant, Prospect)?,  // the one that's growing at the goal now
 }
+
+// Why she won't go and eat. `lost` may be on the walk, or in the hour of eating.
+pub type Hindrance = lost(Loss) | no_plant | withers(Plant) | wont_fit(Plant)
 
 // Returns none if there's no way.
 pub fn plan(journey: Game, goal: Spot) -> Plan? {
@@ -103,6 +106,24 @@ pub fn go(edit journey: Game, steps: [Direction]) {
   after = walked(journey, steps)
   if loss(journey, after) is some(lost) { fail lost }
   journey = after
+}
+
+// Takes all of the steps and eats the plant where they end, which it returns. Otherwise it fails
+// with a Hindrance, and she does none of it.
+pub fn go_and_eat(edit journey: Game, steps: [Direction]) -> Plant {
+  var after = walked(journey, steps)
+  if loss(journey, after) is some(lost) { fail Hindrance.lost(lost) }
+  plant = journey.plant_at(after.spot) else fail Hindrance.no_plant
+  if after.plant_at(after.spot) is none { fail Hindrance.withers(plant) }
+  if plant.room > after.stomach.free_room() { fail Hindrance.wont_fit(plant) }
+
+  after.act(:eat) catch _ {
+    panic("it's alive and fits, and no plant grows in the forest")
+  }
+
+  if loss(journey, after) is some(lost) { fail Hindrance.lost(lost) }
+  journey = after
+  plant
 }
 
 // The journey as these steps would leave it. It may end before the last of them.

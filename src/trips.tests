@@ -121,3 +121,113 @@ fn prospect_of(take stomach: Gut, plant: Plant) -> Prospect {
     }
   }
 }
+
+// She's at the start on bare meadow, and the plant grows that many steps to her east.
+pub fn near(plant: Plant, steps: Int, energy: Int, hours_left: Int, stomach: Gut) -> Game {
+  require 0 <= steps <= 100 and 0 <= energy <= 600 and 0 <= hours_left <= deadline
+
+  var land = Floodplain.new()
+  land.tile(Spot { ..start, x: start.x + steps }).plant = plant
+  midway(land, start, energy, hours_left, stomach)
+}
+
+// Nine quartzes, and a horsetail that will leave in 2 hours and yield 45.
+pub fn crowded_gut() -> Gut {
+  var stomach = Gut.new()
+  for _ in 0..9 {
+    expect stomach.swallow_stone(Stone { rock: :quartz, edge: 1000 })
+  }
+
+  expect stomach.swallow_plant(:horsetail) and stomach.churn() is none
+  stomach
+}
+
+fn east(count: Int) -> List<Direction> { List.filled(count, Direction.east) }
+
+test "a meal that leaves during the walk makes room, but one in the hour of eating doesn't" {
+  var one_away = near(:cycad, 1, 300, 300, crowded_gut())
+  expect go_and_eat(edit one_away, east(1)) fails :wont_fit(:cycad)
+
+  var two_away = near(:cycad, 2, 300, 300, crowded_gut())
+  expect go_and_eat(edit two_away, east(2)) == :cycad
+  expect two_away.energy == 314 and two_away.stomach.free_room() == 0
+}
+
+test "she won't go and eat if the hour of eating would starve her" {
+  steps = each(0, 2)
+  var starving = near(:fern, steps, 5 * steps + 3, 300, Gut.new())
+  expect go_and_eat(edit starving, east(steps)) fails :lost(Loss { ending: :starved, .. })
+
+  var lasting = near(:fern, steps, 5 * steps + 4, 300, Gut.new())
+  expect go_and_eat(edit lasting, east(steps)) == :fern and lasting.energy == 1
+}
+
+test "a meal that leaves in the hour of eating saves her" {
+  var journey = near(:moss, 1, 15, 300, crowded_gut())
+  expect go_and_eat(edit journey, east(1)) == :moss and journey.energy == 43
+}
+
+test "she won't go and eat if the hour of eating would be her last" {
+  var land = Floodplain.new()
+  land.tile(Spot { x: 135, y: 20 }).plant = :fern
+  var late = midway(land, Spot { x: 134, y: 20 }, 100, 2, Gut.new())
+  expect go_and_eat(edit late, east(1)) fails :lost(Loss { ending: :too_late, hours: 2 })
+
+  var in_time = midway(land, Spot { x: 134, y: 20 }, 100, 3, Gut.new())
+  expect go_and_eat(edit in_time, east(1)) == :fern
+}
+
+// Walks and eats by hand, and returns what stopped her, if anything.
+fn eat_by_hand(edit journey: Game, way: Way) -> Hindrance? {
+  (set_out, chosen) = (journey.hour, journey.plant_at(way.to))
+  for step in way.steps {
+    if journey.ending() is none { journey.act(:walk(step)) }
+  }
+
+  if journey.ending() is none | some(:crossed) {
+    plant = chosen else return :no_plant
+    journey.act(:eat) catch refusal {
+      return if refusal is :needs_room(_) { :wont_fit(plant) } else { :withers(plant) }
+    }
+  }
+
+  :lost(Loss { ending: try journey.ending(), hours: journey.hour - set_out })
+}
+
+// Returns what stopped her, if anything.
+fn check_going_to_eat(before: Game, way: Way) -> Hindrance? {
+  var by_hand = copy before, sent = copy before
+  expected = eat_by_hand(edit by_hand, way)
+  eaten = go_and_eat(edit sent, way.steps) catch hindrance {
+    expect expected == hindrance and sent == before
+    return hindrance
+  }
+
+  expect expected is none and sent == by_hand and before.plant_at(way.to) == eaten
+  expect sent.history[before.history.size..].filter(event => event is :ate(_)) == [:ate(eaten)]
+  expect forecast.of_queue(sent.stomach).last()?.meal
+    == forecast.of_plant(before.stomach, eaten)?.meal
+  none
+}
+
+test "going to eat is just walking and eating by hand" (seed: u32, swallowed: List<Mouthful>) {
+  before = in_a_fix(seed, swallowed)
+  goal = Spot { x: before.spot.x - 3 + Int(seed) % 7, y: 3 + Int(seed) / 7 % 5 }
+  if ways.find(before.plain, before.spot, goal) is some(way) { _ = check_going_to_eat(before, way) }
+}
+
+test "it's so for each reason that she's refused, and when she isn't" {
+  var outcomes = List<Hindrance?>()
+  for seed in 0..150 {
+    before = in_a_fix(seed, List.filled(seed % 7, Mouthful.plant(:ginkgo)))
+    goal = Spot { x: before.spot.x - 2 + seed % 5, y: 4 + seed % 3 }
+    way = ways.find(before.plain, before.spot, goal) else continue
+    outcomes.push(check_going_to_eat(before, way))
+  }
+
+  // The trips have to keep meeting the cases that they're here for.
+  expect outcomes.has(none) and outcomes.any(outcome => outcome is some(:lost(_)))
+  expect outcomes.any(outcome => outcome is some(:no_plant))
+  expect outcomes.any(outcome => outcome is some(:withers(_)))
+  expect outcomes.any(outcome => outcome is some(:wont_fit(_)))
+}
