@@ -11,6 +11,9 @@ import ./words
 
 pub const news_lines = 2
 
+// `refusal` says why she didn't go, until the spot moves.
+pub data Inspecting { spot: Spot, refusal: Run? = none }
+
 // `plan` is none if there's no way to the goal. `refusal` says why she didn't go, until the goal
 // moves.
 pub data Planning { goal: Spot, plan: Plan?, on_whole_map: Bool, refusal: Run? = none }
@@ -21,7 +24,7 @@ pub type Mode =
   | confirming_quit
   | ended(Ending)
   | overview
-  | inspecting(Spot)
+  | inspecting(Inspecting)
   | planning(Planning)
   | choosing_stone(Int)      // to cough up, by its place in the queue
   | choosing_from_pile(Int)  // to gulp, by its place in the pile at her feet
@@ -59,7 +62,7 @@ pub fn App.focus(self) -> Spot { @cursor() else @journey.spot }
 // The spot that the walking keys move, when they don't move her.
 pub fn App.cursor(self) -> Spot? {
   match @mode {
-    :inspecting(spot) => spot
+    :inspecting(inspecting) => inspecting.spot
     :planning(planning) => planning.goal
     else => none
   }
@@ -82,7 +85,7 @@ pub fn App.press(edit self, key: Key) {
     :confirming_quit => if key is :char('q' | 'y') { @has_quit = true } else { @mode = :roaming }
     :ended(_) => @press_ended(key)
     :overview => if key is :char('t') { @start_planning() } else { @mode = :roaming }
-    :inspecting(spot) => @press_inspecting(key, spot)
+    :inspecting(inspecting) => @press_inspecting(key, inspecting.spot)
     :planning(planning) => @press_planning(key, planning)
     :choosing_stone(at) => @press_choosing(key, at)
     :choosing_from_pile(at) => @press_at_pile(key, at)
@@ -99,7 +102,7 @@ fn App.press_roaming(edit self, key: Key) {
     :char('e') => @act(:eat)
     :char('g') => @gulp_or_offer_pile()
     :char('c') => @offer_stones()
-    :char('i') | :tab => @mode = :inspecting(@sight_after(@journey.spot))
+    :char('i') | :tab => @inspect(@sight_after(@journey.spot))
     :char('t') => @start_planning()
     :char('.') => @step_toward_goal()
     :char('m') => @mode = :overview
@@ -129,13 +132,17 @@ fn App.press_ended(edit self, key: Key) {
   }
 }
 
+fn App.inspect(edit self, spot: Spot) { @mode = :inspecting(Inspecting { spot }) }
+
 fn App.press_inspecting(edit self, key: Key, spot: Spot) {
   if direction_for(key) is some(direction) {
-    @mode = :inspecting(spot.toward(direction) else spot)
+    @inspect(spot.toward(direction) else spot)
   } else if key is :char('i') | :tab {
-    @mode = :inspecting(@sight_after(spot))
+    @inspect(@sight_after(spot))
   } else if key is :char('t') {
     @plan_for(spot)
+  } else if key is :char('e') {
+    @go_and_eat(spot)
   } else {
     @mode = :roaming
   }
@@ -166,6 +173,7 @@ fn App.press_planning(edit self, key: Key, planning: Planning) {
     :char('m') =>
       @mode = :planning(Planning { ..planning, on_whole_map: not planning.on_whole_map })
     :enter => @go(planning)
+    :char('e') => @go_and_eat(goal)
     :escape => @stop_planning(planning.plan?.way else @kept)
     :char('x') => @stop_planning(none)
     else => {}
@@ -191,19 +199,32 @@ fn App.step_toward_goal(edit self) {
 }
 
 fn App.go(edit self, planning: Planning) {
-  way = planning.plan?.way else return @refuse(planning, words.no_way())
+  way = planning.plan?.way else return @refuse(words.no_way())
   (set_out, known) = (@journey.hour, @journey.history.size)
-  trips.go(edit @journey, way.steps) catch loss {
-    return @refuse(planning, words.for_refused_trip(loss))
-  }
-
+  trips.go(edit @journey, way.steps) catch loss { return @refuse(words.for_refused_trip(loss)) }
   for step in way.steps { @face(step) }
   @stop_planning(none)
   @catch_up(words.for_trip(@journey.hour - set_out, @journey.history[known..]))
 }
 
-fn App.refuse(edit self, planning: Planning, refusal: Run) {
-  @mode = :planning(Planning { ..planning, refusal })
+fn App.go_and_eat(edit self, goal: Spot) {
+  way = ways.find(@journey.plain, @journey.spot, goal) else return @refuse(words.no_way())
+  (set_out, known) = (@journey.hour, @journey.history.size)
+  plant = trips.go_and_eat(edit @journey, way.steps) catch hindrance {
+    return @refuse(words.for_hindrance(hindrance))
+  }
+
+  for step in way.steps { @face(step) }
+  @mode = :roaming
+  @catch_up(words.for_trip_to_eat(plant, @journey.hour - set_out, @journey.history[known..]))
+}
+
+fn App.refuse(edit self, refusal: Run) {
+  match @mode {
+    :inspecting(inspecting) => @mode = :inspecting(Inspecting { ..inspecting, refusal })
+    :planning(planning) => @mode = :planning(Planning { ..planning, refusal })
+    else => panic("a trip starts from inspecting or planning")
+  }
 }
 
 // The next gravel bar to the east, then the forest, and then the first bar again.

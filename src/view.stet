@@ -1,7 +1,7 @@
 // Lays out the screen, and passes keys to the App.
 import extra/term_ui as ui
 import extra/tui { Run }
-import ./app { App, Mode, news_lines }
+import ./app { App, Inspecting, Mode, news_lines }
 import ./dialogs
 import ./floodplain { forest_edge }
 import ./game { Game, days, deadline, hours_per_day, max_energy }
@@ -65,7 +65,11 @@ fn report_and_news(state: App) {
   })
 
   ui.column(height: :fixed(news_lines), padding: (1, 0), () => {
-    for line in state.news { ui.styled_text([line], wraps: false) }
+    if state.mode is :inspecting(Inspecting { refusal: some(line), .. }) {
+      ui.styled_text([line], wraps: false)
+    } else {
+      for line in state.news { ui.styled_text([line], wraps: false) }
+    }
   })
 }
 

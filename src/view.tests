@@ -228,14 +228,15 @@ test "each key for a direction walks that way" {
   expect state.journey.spot == Spot { x: start.x + dx, y: start.y + dy }
 }
 
-test "no key that's pressed in the help, the map, inspecting or the question costs her anything" {
+test "no key in the help, the map, inspecting or the question costs her anything, but e to eat" {
   var state = picnic()
   _ = screen_of(edit state, "gg")
   before = copy state.journey
   keys = "wasdegci\t\rm ?qyn\x1bt."
   at = each(0..keys.size)
-  _ = screen_of(edit state, "{each("?", "m", "i", "q")}{keys[at..at + 1]}")
-  expect state.journey == before
+  typed = "{each("?", "m", "i", "q")}{keys[at..at + 1]}"
+  _ = screen_of(edit state, typed)
+  expect (state.journey == before) == (typed != "ie")
 }
 
 test "inspecting gives a worn stone's real grind, and the hours of a step" {

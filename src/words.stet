@@ -4,8 +4,9 @@ import ./floodplain { Spot }
 import ./forecast
 import ./game { Event, Refusal }
 import ./looks { colored, plain }
+import ./plants { Plant }
 import ./stones { Edge, Stone }
-import ./trips { Loss }
+import ./trips { Hindrance, Loss }
 
 table edge_word(edge: Edge) -> Str {
   0         => "smooth"
@@ -58,18 +59,44 @@ pub fn for_loss(loss: Loss) -> Text {
 
 pub fn for_refused_trip(loss: Loss) -> Run { plain("She won't go: {for_loss(loss)}.") }
 
+pub fn for_hindrance(hindrance: Hindrance) -> Run {
+  match hindrance {
+    :lost(loss) => for_refused_trip(loss)
+    :no_plant => plain("She won't go: no plant is growing there.")
+    :withers(plant) => plain("She won't go: the {plant.title} will have withered when she arrives.")
+    :wont_fit(plant) => plain("She won't go: she'd have no room in her gut for the {plant.title}.")
+  }
+}
+
 pub fn no_way() -> Run { plain("She can't go: there's no way there.") }
 
 pub fn no_goal() -> Run {
   plain("She has no goal. Press t to choose one, and Esc to keep it.")
 }
 
-// A trip's meals are told together, so that they fit.
 pub fn for_trip(hours_taken: Int, events: [Event]) -> List<Run> {
-  energy = events.sum(event => if event is :digested(meal, _) { meal.energy() } else { 0 })
-  trip =
-    plain("She walks for {hours(hours_taken)}, and her meals yield {energy} energy on the way.")
-  if events.has(:wore_smooth) { [trip, for_event(:wore_smooth)] } else { [trip] }
+  energy = total_yield(events)
+  with_wear(
+    "She walks for {hours(hours_taken)}, and her meals yield {energy} energy on the way.",
+    events,
+  )
+}
+
+pub fn for_trip_to_eat(plant: Plant, hours_taken: Int, events: [Event]) -> List<Run> {
+  energy = total_yield(events)
+  with_wear(
+    "She eats the {plant.title}: {hours(hours_taken)} in all, and {energy} energy from earlier meals.",
+    events,
+  )
+}
+
+// A trip's meals are told together, so that they fit.
+fn total_yield(events: [Event]) -> Int {
+  events.sum(event => if event is :digested(meal, _) { meal.energy() } else { 0 })
+}
+
+fn with_wear(trip: Str, events: [Event]) -> List<Run> {
+  if events.has(:wore_smooth) { [plain(trip), for_event(:wore_smooth)] } else { [plain(trip)] }
 }
 
 // Where one spot is from another, as in "4 east, 2 north".
