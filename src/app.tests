@@ -332,12 +332,13 @@ test "only a key for her own action can lose, and a kept way is the way now" (
   set_time_limit(120s)
   journey = midway(landscape.generate(42), start, 1 + Int(energy) % 100, 236, Gut.new())
   var state = App { seed: 42, journey }
-  keys = "wasdeitttm....\r\rx{esc}{esc}"
+  keys = "wasdeeiitttm....\r\rx{esc}{esc}"
   for choice in choices.first_items(30) {
     key = keys[Int(choice) % keys.size..][..1]
+    was_roaming = state.mode is :roaming
     sees(edit state, key, ["Energy"])
     if state.mode is :ended(_) {
-      expect "wasde".contains(key)
+      expect was_roaming and "wasde".contains(key)
       return
     }
 
@@ -493,4 +494,26 @@ test "while she roams, e still takes even a fatal hour" {
   var state = App { seed: 1, journey: near(:fern, 0, 3, 300, Gut.new()) }
   sees(edit state, "ie", ["She won't go: she'd starve after 1 hour."])
   sees(edit state, "xe", ["Too hungry"])
+}
+
+test "a kept goal outlasts a trip to eat, so that she can forage and go on" {
+  var state = after("t{esc}{each("i", "it", "itm")}")
+  sees(edit state, "e", ["She eats the horsetail"])
+  expect is_alike(state, after("t{esc}se"))
+  expect frame_after(edit state, "").text().count("→") > 10
+  sees(edit state, "t", ["quartz, 30 east, 13 south", "46 hours, and she'd arrive with 168 energy"])
+  sees(edit state, "{esc}.", [])
+  expect state.journey.spot == Spot { x: 3, y: 21 }
+}
+
+test "a trip to eat drops a kept goal just if she reaches it, as the same keys by hand would" {
+  (to_goal, is_kept) = each(("a", false), ("", false), ("d", true), ("aw", true))
+  var state = App { seed: 1, journey: near(:fern, 2, 400, 300, Gut.new()) }
+  sees(edit state, "i{to_goal}t{esc}", [])
+  expect state.kept is not none
+
+  var by_hand = copy state
+  sees(edit state, "ie", ["She eats the fern"])
+  sees(edit by_hand, "dde", [])
+  expect is_alike(state, by_hand) and (state.kept is not none) == is_kept
 }

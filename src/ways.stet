@@ -6,6 +6,17 @@ import ./routes
 
 pub data Way { from: Spot, steps: List<Direction>, to: Spot, hours: Int }
 
+// Whether one of its steps takes her onto the spot.
+pub fn Way.leads_over(self, spot: Spot) -> Bool {
+  var here = @from
+  for step in @steps {
+    here = here.toward(step) else panic("a way stays on the plain")
+    if here == spot { return true }
+  }
+
+  false
+}
+
 // As a goal, any spot in the forest means the nearest forest.
 pub const forest = Spot { x: forest_edge, y: floodplain.start.y }
 
