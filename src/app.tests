@@ -366,7 +366,8 @@ test "the whole map has room for all of the plan, and for a refusal" {
 test "the help or the key line shows each key for trips" {
   (keys, texts) = each(
     ("?", "Press t to plan a trip.|each . takes one step"),
-    ("i", "t plan a trip"),
+    ("?", "While inspecting or|planning, e sends her to eat the plant there."),
+    ("i", "e go and eat|t plan a trip|esc back"),
     ("m", "t trip"),
     ("t", "←↑↓→ move|i nearby|t next bar|m map|enter go|esc keep goal|x no goal"),
   )

@@ -17,27 +17,34 @@ pub fn help(seed: Int) {
       ui.text(
         "She can't chew. Her food waits in line in her gut, and the stones that she has swallowed grind the oldest. The better it's ground, the more energy it gives. But stones take room, weigh her down and wear smooth. The best lie on gravel bars, far off her way."
       )
-      ui.row(gap: 2, () => {
-        ui.column(width: :fixed(35), plant_legend)
-        ui.column(width: :fill, rock_legend)
-      })
-
-      ui.styled_text([
-        plain("A plant's color is how well she'd grind it: "),
-        colored("fully ", looks.green),
-        colored("mostly ", looks.yellow),
-        colored("poorly ", looks.orange),
-        colored("barely", looks.red),
-      ])
+      ui.column(legend)
       ui.styled_text([
         plain("Press "),
         strong("t"),
         plain(" to plan a trip. Enter sends her, or Esc keeps the goal (X), and then each "),
         strong("."),
-        plain(" takes one step of the way (→)."),
+        plain(" takes one step of the way (→). While inspecting or planning, "),
+        strong("e"),
+        plain(" sends her to eat the plant there."),
       ])
     })
   })
+}
+
+// A gap in this would make the help cover the top line, on a screen of 24 rows.
+fn legend() {
+  ui.row(gap: 2, () => {
+    ui.column(width: :fixed(35), plant_legend)
+    ui.column(width: :fill, rock_legend)
+  })
+
+  ui.styled_text([
+    plain("A plant's color is how well she'd grind it: "),
+    colored("fully ", looks.green),
+    colored("mostly ", looks.yellow),
+    colored("poorly ", looks.orange),
+    colored("barely", looks.red),
+  ])
 }
 
 fn plant_legend() {

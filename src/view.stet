@@ -120,6 +120,7 @@ fn key_line(mode: Mode) -> List<Run> {
     :inspecting(_) => [
       ("i", "next plant or stone"),
       ("←↑↓→", "look around"),
+      ("e", "go and eat"),
       ("t", "plan a trip"),
       ("esc", "back"),
     ]
