@@ -1,4 +1,4 @@
-// Plays a whole journey and then a trip in the built program, PROGRAM, on a terminal of its own.
+// Plays a whole journey and then trips in the built program, PROGRAM, on a terminal of its own.
 import exec
 import net
 import settings
@@ -43,11 +43,16 @@ fn main() {
   terminal.add("n".bytes)
   wait_for(terminal, edit screen, "134 steps to go · 336 hours left")
 
-  // The goal goes to the far corner, which makes the longest plans, and then back to the first bar.
+  // The goal goes to the far corner, which makes the longest plans. Then she goes to eat the
+  // nearest plant, and on to the first bar.
   terminal.add("tm{"d".repeat(110)}{"s".repeat(41)}".bytes)
   wait_for(terminal, edit screen, "Trip to evergreen forest")
+  terminal.add("e".bytes)
+  wait_for(terminal, edit screen, "She won't go: she'd starve after 80 hours.")
+  terminal.add("xie".bytes)
+  wait_for(terminal, edit screen, "She eats the fern: 3 hours in all")
   terminal.add("t\r".bytes)
-  wait_for(terminal, edit screen, "and her meals yield 0 energy on the way.")
+  wait_for(terminal, edit screen, "and her meals yield 15 energy on the way.")
   terminal.add("qq".bytes)
 
   // Read to the end, since it can't end while the terminal's buffer is full.
