@@ -111,6 +111,25 @@ pub fn go(edit journey: Game, steps: [Direction]) {
 // Takes all of the steps and eats the plant where they end, which it returns. Otherwise it fails
 // with a Hindrance, and she does none of it.
 pub fn go_and_eat(edit journey: Game, steps: [Direction]) -> Plant {
+  spec arrival = after_steps(old journey, steps)
+  spec chosen = (old journey).living_plant(arrival.spot)
+
+  // It's refused just when the rules say, and then costs her nothing.
+  claim fails == not can_go_and_eat(old journey, arrival)
+  claim if fails { identical(journey, old journey) }
+
+  // She ends up as she would by hand, and that plant is all that's gone from the land.
+  claim if succeeds {
+    chosen == result and progress_of(journey) == arrival.after_eating(result)
+  }
+
+  claim if succeeds {
+    lacks_only_plant(old journey.plain, journey.plain, arrival.spot)
+  }
+
+  // Whatever those rules say, her journey goes on.
+  claim if succeeds { journey.ending() is none }
+
   var after = walked(journey, steps)
   if loss(journey, after) is some(lost) { fail Hindrance.lost(lost) }
   plant = journey.plant_at(after.spot) else fail Hindrance.no_plant

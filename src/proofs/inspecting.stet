@@ -1,9 +1,14 @@
 // Proves that inspecting tells the truth, of the real forecast and the real game. The program
 // doesn't call this.
 import ../digestion { Mouthful }
+import ../floodplain { Direction, Spot }
 import ../forecast
 import ../game { Action, Game }
+import ../landscape
 import ../plants { Plant }
+import ../trips { after_steps }
+import ../ways
+import ./trips as trip_proofs
 
 // She inspects a plant, walks and rests as she likes, eats it, and then walks, rests and eats as
 // she likes. The meal that leaves in that plant's turn is the one that was promised.
@@ -36,6 +41,45 @@ pub fn forecast_comes_true(
 
   spec digested = journey.condition().meals
   proof_only(turn >= digested.size or digested[turn] == meal)
+}
+
+// She inspects the plant at the goal, goes and eats it, and then walks, rests and eats as she
+// likes. The trip takes the way's hours and one more, and adds just one meal to those that she had
+// coming. The meal that leaves in its turn is the one that was promised.
+pub fn trip_to_eat_comes_true(
+  take journey: Game,
+  goal: Spot,
+  afterward: [Action],
+) -> ProofOnly<Bool> {
+  proved require landscape.has_forest(journey.plain)
+  claim result
+
+  way = ways.find(journey.plain, journey.spot, goal) else return proof_only(true)
+  inspected = journey.plant_at(goal)
+  due = if inspected is some(plant) { forecast.of_plant(journey.stomach, plant) } else { none }
+  spec before = journey
+  proof trip_proofs.keeps_to_time(journey, way.steps)
+  proof trip_proofs.changes_no_meal(journey, way.steps)
+  proof steps_keep_promises(journey, way.steps)
+  eaten = trips.go_and_eat(edit journey, way.steps) catch _ { return proof_only(true) }
+  promised = due else return proof_only(false)
+
+  spec meal = promised.meal.as_mouthful()
+  spec turn = all_meals(before).size
+  proof eating_adds_one_meal(after_steps(before, way.steps), eaten)
+  spec is_as_promised = inspected == eaten
+    and journey.spot == goal
+    and journey.hour == before.hour + way.hours + 1
+    and all_meals(journey) == all_meals(before) + [meal]
+
+  for action in afterward {
+    invariant all_meals(journey).get(turn) == meal
+
+    if action is :walk(_) | :rest | :eat { attempt(edit journey, action) }
+  }
+
+  spec digested = journey.condition().meals
+  proof_only(is_as_promised and (turn >= digested.size or digested[turn] == meal))
 }
 
 // The meals that have left her gut, and then those that are due to.
@@ -81,6 +125,27 @@ proof fn keeps_promises(journey: Game, action: Action) {
       digestion.eating_changes_no_earlier_meal(before.gut, plant)
     }
   }
+}
+
+proof fn steps_keep_promises(journey: Game, steps: [Direction]) {
+  claim meals_of(after_steps(journey, steps).condition) == all_meals(journey)
+
+  if not steps.is_empty() {
+    steps_keep_promises(journey, steps[..steps.size - 1])
+    before = after_steps(journey, steps[..steps.size - 1]).condition
+    cost = 5 + before.gut.weight()
+    an_hour_changes_no_meal(before, cost)
+    an_hour_changes_no_meal(before.after_hour(cost), cost)
+  }
+}
+
+proof fn eating_adds_one_meal(arrival: trips.Progress, plant: Plant) {
+  spec before = arrival.condition
+  claim meals_of(arrival.after_eating(plant).condition)
+    == meals_of(before) + [before.gut.meal_from(plant)]
+
+  an_hour_changes_no_meal(game.Condition { ..before, gut: before.gut.with_plant(plant) }, 3)
+  digestion.eating_changes_no_earlier_meal(before.gut, plant)
 }
 
 proof fn an_hour_changes_no_meal(before: game.Condition, cost: Int) {

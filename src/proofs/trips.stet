@@ -40,7 +40,7 @@ pub fn plan_comes_true(take journey: Game, goal: Spot) -> ProofOnly<Bool> {
 }
 
 // Unless she's lost on the way, steps end where and when the ground says.
-proof fn keeps_to_time(journey: Game, steps: [Direction]) {
+pub proof fn keeps_to_time(journey: Game, steps: [Direction]) {
   require landscape.has_forest(journey.plain)
 
   spec end = after_steps(journey, steps)
@@ -51,12 +51,12 @@ proof fn keeps_to_time(journey: Game, steps: [Direction]) {
   if not steps.is_empty() { keeps_to_time(journey, steps[..steps.size - 1]) }
 }
 
-spec fn has_same_prospects(before: Condition, after: Condition) -> Bool {
+pub spec fn has_same_prospects(before: Condition, after: Condition) -> Bool {
   after.gut.food_room() == before.gut.food_room()
     and every plant: Plant { after.gut.meal_from(plant) == before.gut.meal_from(plant) }
 }
 
-proof fn changes_no_meal(journey: Game, steps: [Direction]) {
+pub proof fn changes_no_meal(journey: Game, steps: [Direction]) {
   claim has_same_prospects(journey.condition(), after_steps(journey, steps).condition)
 
   if not steps.is_empty() {
