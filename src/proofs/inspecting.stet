@@ -135,6 +135,8 @@ proof fn steps_keep_promises(journey: Game, steps: [Direction]) {
     before = after_steps(journey, steps[..steps.size - 1]).condition
     cost = 5 + before.gut.weight()
     an_hour_changes_no_meal(before, cost)
+
+    // A step into mud or a stream takes a second hour.
     an_hour_changes_no_meal(before.after_hour(cost), cost)
   }
 }
@@ -144,7 +146,6 @@ proof fn eating_adds_one_meal(arrival: trips.Progress, plant: Plant) {
   claim meals_of(arrival.after_eating(plant).condition)
     == meals_of(before) + [before.gut.meal_from(plant)]
 
-  an_hour_changes_no_meal(game.Condition { ..before, gut: before.gut.with_plant(plant) }, 3)
   digestion.eating_changes_no_earlier_meal(before.gut, plant)
 }
 
