@@ -13,7 +13,7 @@ It needs a UTF-8 terminal of at least 80 by 24, and shows more of the land in a 
 | Key | What she does |
 |-|-|
 | arrows, `wasd` or `hjkl` | walks |
-| `e` | eats the plant at her feet |
+| `e` | eats the plant at her feet. While inspecting or planning, she goes to the plant there and eats it |
 | `g` | gulps down the stone at her feet. If there are several, it offers the one that grinds the most. `↑` and `↓` choose another, and `g` or Enter gulps it |
 | `c` | offers her poorest stone. `↑` and `↓` choose another, and `c` or Enter coughs it up |
 | space | rests for an hour |
@@ -34,8 +34,11 @@ A plan gives the hours of the quickest way to its goal, her energy on arrival, t
 | `t` | moves it to the next gravel bar east, then the forest, and then the first bar |
 | `m` | switches maps |
 | Enter | walks her all the way, eating nothing, unless she'd starve or run out of time |
-| Esc | leaves and keeps the goal, so that she can forage on the way |
+| `e` | walks her to the plant at the goal, and she eats it |
+| Esc | leaves and keeps the goal, so that she can forage on the way. If there's no way to it, she keeps the one that she had |
 | `x` | leaves with no goal |
+
+Enter cancels a kept goal, but `e` doesn't, so she can forage with `i` and `e` and then go on with `.`. She won't go and eat if the plant will have withered or won't fit when she arrives, or if she wouldn't last the walk and the hour of eating. The plan's figures leave that hour out.
 
 ## What's proved
 The claims compare the code with rules that are written apart from it, in src/digestion.stet, src/game_rules.stet, src/landscape_rules.stet, src/routes.stet, src/way_rules.stet and src/trip_rules.stet. Both read the same tables of plants and rocks, so no proof says that the numbers in those are right.
@@ -62,8 +65,10 @@ The claims compare the code with rules that are written apart from it, in src/di
 - The way that's found takes her to the goal in the hours that it says, and no walk is quicker. If none is found, there's none. Her choice among equally quick steps is only tested.
 - If she goes as soon as she has planned, she arrives at the goal in the plan's hours with its energy. The plant there is alive or withered as it said, and her stones would get that energy from it, or leave no room for it (src/proofs/trips.stet). If the plan says that she'd starve or run out of time, the rules lead to that after those hours, and the trip is refused.
 - The detour and the hours to spare go by the quickest walks to the forest.
-- A trip, or a step toward a kept goal, leaves her place, energy, hour, stones, food and meals as the game's rules for those steps would, and the land as it was. It's refused just when those steps would lose the journey, and then it changes nothing.
-- All of that is about finding, planning and walking a way. That the keys pass on the right goal and steps, and that the screen shows the plan, are only tested.
+- A trip by Enter, or a step toward a kept goal, leaves her place, energy, hour, stones, food and meals as the game's rules for those steps would, and the land as it was. It's refused just when those steps would lose the journey, and then it changes nothing.
+- A trip to eat leaves those as the same steps and then eating would, and the chosen plant is all that's gone from the land. It's refused just when she wouldn't last the walk or the hour of eating, or would find no living plant or no room for it, and then her journey is as it was. The reason that's given is only tested.
+- It takes the way's hours and one more, and adds just that plant to her meals. If she then neither gulps nor coughs, the meal that leaves in its turn is the one that was forecast before she set out (src/proofs/inspecting.stet).
+- All of that is about finding, planning and walking a way, and eating at its end. That the keys pass on the right goal and steps, and that the screen shows the plan, are only tested.
 
 **Every floodplain**
 - There's a way on foot from the start to the forest, and to every tile of every streambed. That's about the ground alone, and not whether her time and energy would last.
@@ -74,11 +79,11 @@ The claims compare the code with rules that are written apart from it, in src/di
 - On the screen, the gut's rows, the plants' colors and what inspecting says are set beside what her gut then really does, for generated stones and meals.
 - The maps show each tile, the drought, the bars and her where they are, on 10 floodplains. The bars' names stay whole beside a near stream, and every mark shows with 16 colors.
 - The way agrees with a separate, plain search, step for step. A trip leaves the rest as the walking keys would too, such as the order in her gut and the way that she faces.
-- Choosing, keeping and dropping a goal, the plan's words at 80 by 24, and the news of a trip. Both maps mark just the way and the goal, and the marks hide no plant, stone or name.
+- Choosing, keeping and dropping a goal, and that a refused `e` leaves the kept one alone. The plan's words at 80 by 24, and the news of a trip. Both maps mark just the way and the goal, and the marks hide no plant, stone or name.
 - The keys let her choose any stone of a pile that fits.
 - The whole game agrees with a separate, plain model, on all kinds of ground, through the drought and to each ending. That also covers the place that a stone keeps among the food as the gut churns.
 - Simple automatic players can win each of the first 200 floodplains. Of 40, they win none without stones, and more if they detour for good ones. A search that was run once, and isn't kept, found a win on all of the 100,000 floodplains that a random start draws from. A win isn't promised for every one.
 - Plants are tougher in the east, and a seed always gives the same floodplain.
-- The keys, the messages and the rest of the screens, that looking costs her nothing, and one whole journey and a trip in the built program.
+- The keys, the messages and the rest of the screens, that looking costs her nothing, and one whole journey and both kinds of trip in the built program.
 
 The proofs are about calls that return, and don't rule out a panic. Indexes and arithmetic that aren't proved safe are checked at run time.
