@@ -57,23 +57,23 @@ The claims compare the code with rules that are written apart from it, in src/di
 
 **Inspecting**
 - The line about a living plant gives the verdict, the energy and the hours that the rules of digestion lead to, or says that her stones leave no room for it. A withered plant gets no such line. The words for each verdict, and putting that line on the screen for the spot under the cursor, are only tested.
-- The energy comes true. She may walk and rest before she eats the plant, and walk, rest and eat afterward. If she neither gulps nor coughs, the meal that leaves in its turn is the one that was forecast (src/proofs/inspecting.stet). Nothing is promised if the plant withers or the journey ends first.
-- The hours are those that the food ahead still needs, plus the plant's own. That they come true when she has to wait for room is only tested.
-- The forecast for the meals in her gut gives each its real grinding and hour. Showing each beside the right meal is only tested.
+- The energy comes true. She may walk and rest before she eats the plant, and walk, rest and eat afterward. If she neither gulps nor coughs, the meal that leaves in its turn is the one that was forecast (src/proofs/inspecting.stet). Nothing is promised if the plant withers or the journey ends first, and energy that would take her over 600 is wasted.
+- The hours are those that the food ahead still needs, plus the plant's own. They leave out the walk, so the meal can come much later if she has to go to the plant. That they come true when she has to wait for room is only tested.
+- The forecast for the meals in her gut gives each its real grinding and hour, if she keeps the same stones. Showing each beside the right meal is only tested.
 
 **Trips**
 - The way that's found takes her to the goal in the hours that it says, and no walk is quicker. If none is found, there's none. Her choice among equally quick steps is only tested.
-- If she goes as soon as she has planned, she arrives at the goal in the plan's hours with its energy. The plant there is alive or withered as it said, and her stones would get that energy from it, or leave no room for it (src/proofs/trips.stet). If the plan says that she'd starve or run out of time, the rules lead to that after those hours, and the trip is refused.
+- If she goes as soon as she has planned, she arrives at the goal in the plan's hours with its energy. The plant there is as the plan said: withered, too large to fit beside her stones, or worth the energy that it gave (src/proofs/trips.stet). If the plan says that she'd starve or run out of time, she would, just when it says, and the trip is refused.
 - The detour and the hours to spare go by the quickest walks to the forest.
-- A trip by Enter, or a step toward a kept goal, leaves her place, energy, hour, stones, food and meals as the game's rules for those steps would, and the land as it was. It's refused just when those steps would lose the journey, and then it changes nothing.
-- A trip to eat leaves those as the same steps and then eating would, and the chosen plant is all that's gone from the land. It's refused just when she wouldn't last the walk or the hour of eating, or would find no living plant or no room for it, and then her journey is as it was. The reason that's given is only tested.
-- It takes the way's hours and one more, and adds just that plant to her meals. If she then neither gulps nor coughs, the meal that leaves in its turn is the one that was forecast before she set out (src/proofs/inspecting.stet).
-- All of that is about finding, planning and walking a way, and eating at its end. That the keys pass on the right goal and steps, and that the screen shows the plan, are only tested.
+- A trip by Enter, or a step toward a kept goal, leaves her place, energy, hour, stones, food and meals as the same steps by hand would, and the land as it was. If there's a way, it's refused just when those steps would lose the journey, and then it changes nothing.
+- A trip to eat does the same as walking there and eating by hand, and the chosen plant is all that's gone from the land. If there's a way, it's refused just when she wouldn't last the walk or the hour of eating, or would find no living plant or no room for it. A refusal costs her nothing.
+- A trip to eat takes the way's hours and one more, and adds just that plant to her meals. If she then neither gulps nor coughs, the meal that leaves in its turn is the one that was forecast before she set out (src/proofs/inspecting.stet).
+- For every kind of trip, some things are only tested: that the keys send her by that way to the goal that was chosen, the reason that's given for a refusal, what becomes of a kept goal, and what the screen shows.
 
 **Every floodplain**
 - There's a way on foot from the start to the forest, and to every tile of every streambed. That's about the ground alone, and not whether her time and energy would last.
-- At the start, stones lie only in streambeds, and quartz and granite only on the gravel bar of a stream that's listed with that rock.
-- There are six streams. The first is listed with sandstone, and two or three have a bar, at least 8 rows off the straight way, with a rough stone of their rock on it. Drawing them in the right places is only tested, and so is that the other streams have any stones, of the rock that they're listed with.
+- At the start, stones lie only in streambeds, and quartz and granite only on a gravel bar of that rock.
+- There are six streams, and the first is marked as sandstone. Two or three have a gravel bar, at least 8 rows north or south of where she starts, with a rough stone of its rock on it. It's only tested that the maps draw them in the right places, and that the other streams really have the stones that they're marked with.
 
 ## What's only tested
 - On the screen, the gut's rows, the plants' colors and what inspecting says are set beside what her gut then really does, for generated stones and meals.
