@@ -66,7 +66,7 @@ The claims compare the code with rules that are written apart from it, in src/di
 - If she goes as soon as she has planned, she arrives at the goal in the plan's hours with its energy. The plant there is as the plan said: withered, too large to fit beside her stones, or worth the energy that it gave (src/proofs/trips.stet). If the plan says that she'd starve or run out of time, she would, just when it says, and the trip is refused.
 - The detour and the hours to spare go by the quickest walks to the forest.
 - A trip by Enter, or a step toward a kept goal, leaves her place, energy, hour, stones, food and meals as the same steps by hand would, and the land as it was. If there's a way, it's refused just when those steps would lose the journey, and then it changes nothing.
-- A trip to eat does the same as walking there and eating by hand, and the chosen plant is all that's gone from the land. If there's a way, it's refused just when she wouldn't last the walk or the hour of eating, or would find no living plant or no room for it. A refusal costs her nothing.
+- A trip to eat leaves her place, energy, hour, stones, food and meals as walking there and eating by hand would, and the chosen plant is all that's gone from the land. If there's a way, it's refused just when she wouldn't last the walk or the hour of eating, or would find no living plant or no room for it. A refusal costs her nothing.
 - A trip to eat takes the way's hours and one more, and adds just that plant to her meals. If she then neither gulps nor coughs, the meal that leaves in its turn is the one that was forecast before she set out (src/proofs/inspecting.stet).
 - For every kind of trip, some things are only tested: that the keys send her by that way to the goal that was chosen, the reason that's given for a refusal, what becomes of a kept goal, and what the screen shows.
 
