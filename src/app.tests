@@ -518,3 +518,27 @@ test "a trip to eat drops a kept goal just if she reaches it, as the same keys b
   sees(edit by_hand, "dde", [])
   expect is_alike(state, by_hand) and (state.kept is not none) == is_kept
 }
+
+test "inspecting a plant tells of the walk that e would take" {
+  var state = App.new(86)
+  sees(edit state, "i", [
+    "moss, 2 east, 4 north",
+    "She can handle it: 15 of its 15 energy, in 3 hours.",
+    "The walk takes 31 hours, and she'd arrive with 245 energy.",
+    " 400 ",
+    "336 hours left",
+  ])
+  sees(edit state, "e", [" 242 ", "304 hours left"])
+}
+
+test "inspecting a plant says if there's no way there" {
+  var state = App.new(186)
+  sees(edit state, "ii", ["horsetail, 2 west, 3 north", "There's no way there on foot."])
+}
+
+test "inspecting a plant says if she'd starve on the way, and a refusal shows too" {
+  walk = "The walk takes 2 hours, but she'd starve after 2 hours."
+  var state = after("t\r{rests(50)}")
+  sees(edit state, "id", ["horsetail, 2 east", walk])
+  sees(edit state, "e", [walk, "She won't go: she'd starve after 2 hours."])
+}
