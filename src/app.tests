@@ -3,7 +3,7 @@ import ./floodplain { Tile, start }
 import ./game { midway }
 import ./gut { Gut }
 import ./screens { frame_after }
-import ./trips { crowded_gut, near, nearly_full, nearly_there }
+import ./trips { Mouthful, crowded_gut, in_a_fix, near, nearly_full, nearly_there }
 
 // Types the keys, and expects each text on the screen, with nothing cut short.
 fn sees(edit state: App, keys: Str, texts: [Str]) {
@@ -541,4 +541,57 @@ test "inspecting a plant says if she'd starve on the way, and a refusal shows to
   var state = after("t\r{rests(50)}")
   sees(edit state, "id", ["horsetail, 2 east", walk])
   sees(edit state, "e", [walk, "She won't go: she'd starve after 2 hours."])
+}
+
+// Starts inspecting, and moves the cursor to the spot.
+fn look_at(edit state: App, spot: Spot) {
+  state.press(:char('i'))
+  while state.focus().x != spot.x {
+    state.press(if state.focus().x < spot.x { :right } else { :left })
+  }
+
+  while state.focus().y != spot.y {
+    state.press(if state.focus().y < spot.y { :down } else { :up })
+  }
+}
+
+// The screen's line about a walk, without the box around it.
+fn walk_on(screen: Str) -> Text? {
+  line = try screen.lines()
+    .first_where(row => row.contains("The walk takes") or row.contains("no way there on foot"))
+  line.replace("│", "").trim()
+}
+
+fn gut_on(screen: Str) -> List<List<Char>> {
+  screen.lines()[2..17].map(row => copy row.char_list().last_items(32))
+}
+
+test "inspecting gives the plan's walk to any plant for free, and e takes that walk or says why not" (
+  seed: u32,
+  swallowed: List<Mouthful>,
+) {
+  before = in_a_fix(seed, swallowed)
+  spot = Spot { x: min(before.spot.x - 2 + Int(seed) % 7, 139), y: 3 + Int(seed) / 7 % 5 }
+  var state = App { seed: 1, journey: before }
+  gut = gut_on(frame_after(edit state, "").text())
+  look_at(edit state, spot)
+  screen = frame_after(edit state, "").text()
+  expect state.journey == before and gut_on(screen) == gut and not screen.contains("…")
+  if before.plant_at(spot) is none or spot == before.spot {
+    expect walk_on(screen) is none
+    return
+  }
+
+  walk = walk_on(screen) else panic("inspecting doesn't tell of the walk")
+  var planning = copy state
+  expect walk_on(frame_after(edit planning, "t").text()) == walk
+
+  state.press(:char('e'))
+  if state.journey == before {
+    sees(edit state, "", [walk, "'t go: "])
+  } else {
+    expect walk.starts_with(
+      "The walk takes {words.hours(state.journey.hour - before.hour - 1)}, and"
+    )
+  }
 }

@@ -60,10 +60,10 @@ test "a plant withers by the hours of the whole walk, even if she wouldn't last 
   expect plan_for(journey, Spot { x: 2, y: 30 }).plant == (Plant.fern, prospect)
 }
 
-type Mouthful = stone(Stone) | plant(Plant)
+pub type Mouthful = stone(Stone) | plant(Plant)
 
 // She's within 12 steps of the forest on broken ground, late enough for the drought to matter.
-fn in_a_fix(seed: Int, swallowed: [Mouthful]) -> Game {
+pub fn in_a_fix(seed: Int, swallowed: [Mouthful]) -> Game {
   var rng = random.new(seed), land = Floodplain.new(), stomach = Gut.new()
   for spot in floodplain.all_spots() {
     if spot.x >= 136 { continue }
