@@ -17,6 +17,7 @@
 10. No way on foot is quicker than the one shown, and "no way" means that there's none.
 11. On a trip to eat, she eats the chosen plant and nothing else, and with the same stones it yields what inspecting said.
 12. A refused trip to eat costs her nothing, and leaves her kept goal as it was.
+13. What inspecting says of the walk is what the plan says for that spot, and looking costs her nothing.
 
 ## Other rules
 - Time passes only when she acts. Eating, gulping, coughing and resting each take an hour and 3 energy. Inspecting, planning, the map and the help are free.
@@ -30,8 +31,9 @@
 - Only the oldest food is ground, by all of her stones, while the rest waits.
 - Each kind of plant is ground for a fixed number of hours, however good her stones are. Her bare stomach gives 2 grinding an hour, which is enough for moss.
 - Every stone wears in each hour of grinding, by the plant's grit and its own softness, even if fewer stones would have done the job.
-- Inspecting judges only her stones. It gives the energy even if the drought will take the plant before she gets there, or she'll starve or run out of time first.
-- The hours that inspecting gives suppose that she eats the plant as soon as it fits, and leave out the walk to it. The energy is the meal's whole yield, even if she'll be too full to store it.
+- Inspecting's line about the meal judges only her stones. It gives the energy even if the drought will take the plant before she gets there, or she'll starve or run out of time first.
+- The hours in that line suppose that she eats the plant as soon as it fits, and leave out the walk to it. The energy is the meal's whole yield, even if she'll be too full to store it.
+- Inspecting's line about the walk leaves out the hour of eating. While it shows, the news has only its latest line.
 - Plants don't grow back.
 - A stone that she coughs up lands at her feet, and can be swallowed again. Food can't be coughed up.
 - A floodplain needs a way across, but needn't be winnable.

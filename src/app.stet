@@ -11,8 +11,9 @@ import ./words
 
 pub const news_lines = 2
 
-// `refusal` says why she didn't go, until the spot moves.
-pub data Inspecting { spot: Spot, refusal: Run? = none }
+// `walk` tells of the walk to a living plant that isn't at her feet. `refusal` says why she didn't
+// go, until the spot moves.
+pub data Inspecting { spot: Spot, walk: Run?, refusal: Run? = none }
 
 // `plan` is none if there's no way to the goal. `refusal` says why she didn't go, until the goal
 // moves.
@@ -132,7 +133,11 @@ fn App.press_ended(edit self, key: Key) {
   }
 }
 
-fn App.inspect(edit self, spot: Spot) { @mode = :inspecting(Inspecting { spot }) }
+fn App.inspect(edit self, spot: Spot) {
+  has_walk = @journey.plant_at(spot) is not none and spot != @journey.spot
+  walk = if has_walk { words.for_walk(trips.plan(@journey, spot)) } else { none }
+  @mode = :inspecting(Inspecting { spot, walk })
+}
 
 fn App.press_inspecting(edit self, key: Key, spot: Spot) {
   if direction_for(key) is some(direction) {

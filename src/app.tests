@@ -595,3 +595,28 @@ test "inspecting gives the plan's walk to any plant for free, and e takes that w
     )
   }
 }
+
+test "the walk takes the row of the older news, and only while it shows" {
+  (older, latest) = ("First, she needs stones.", "She walks for 48 hours")
+  var state = after("t\r")
+  screen = frame_after(edit state, "id").text()
+  expect screen.contains("The walk takes") and screen.contains(latest)
+  expect not screen.contains(older)
+  sees(edit state, each("a", esc), [older, latest])
+}
+
+test "a long line about a walk is uncut, beside a full gut" {
+  var land = Floodplain.new(), stomach = crowded_gut()
+  expect stomach.swallow_plant(:fern)
+  far = Spot { x: 135, y: 0 }
+  land.tile(far).plant = :tree_fern
+  var full = App { seed: 1, journey: midway(land, start, 600, 20, stomach) }
+  gut = gut_on(frame_after(edit full, "").text())
+  look_at(edit full, far)
+  sees(edit full, "e", [
+    "The walk takes 153 hours, but she'd run out of time after 20 hours.",
+    "She won't go: she'd run out of time after 20 hours.",
+    "Gut 12/12",
+  ])
+  expect gut_on(frame_after(edit full, "").text()) == gut
+}

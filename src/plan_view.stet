@@ -22,18 +22,11 @@ pub fn show(journey: Game, planning: Planning) {
 }
 
 fn lines(found: Plan?) -> List<Run> {
-  plan = found else return [colored("There's no way there on foot.", looks.red)]
-  var shown: List<Run> = [walk_line(plan), onward_line(plan.onward)]
+  var shown: List<Run> = [words.for_walk(found)]
+  plan = found else return shown
+  shown.push(onward_line(plan.onward))
   if plan.plant is some((plant, prospect)) { shown.push(plant_line(plant, prospect)) }
   shown
-}
-
-fn walk_line(plan: Plan) -> Run {
-  walk = "The walk takes {hours(plan.way.hours)}"
-  match plan.arrival {
-    :with_energy(energy) => plain("{walk}, and she'd arrive with {energy} energy.")
-    :lost(loss) => colored("{walk}, but {words.for_loss(loss)}.", looks.red)
-  }
 }
 
 fn onward_line(found: Onward?) -> Run {

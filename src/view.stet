@@ -59,16 +59,21 @@ fn report_and_news(state: App) {
     inspect.report(state.journey, state.focus())
   }
 
-  ui.panel(report.title, height: :fixed(4), padding: (1, 0), () => {
+  // The walk takes its row from the news, so that her gut still fits.
+  walk = if state.mode is :inspecting(inspecting) { inspecting.walk } else { none }
+  walk_rows = if walk is none { 0 } else { 1 }
+  ui.panel(report.title, height: :fixed(4 + walk_rows), padding: (1, 0), () => {
     ui.styled_text([report.finding], wraps: false)
     ui.styled_text([report.detail], wraps: false)
+    if walk is some(line) { ui.styled_text([line], wraps: false) }
   })
 
-  ui.column(height: :fixed(news_lines), padding: (1, 0), () => {
+  news_rows = news_lines - walk_rows
+  ui.column(height: :fixed(news_rows), padding: (1, 0), () => {
     if state.mode is :inspecting(Inspecting { refusal: some(line), .. }) {
       ui.styled_text([line], wraps: false)
     } else {
-      for line in state.news { ui.styled_text([line], wraps: false) }
+      for line in state.news.last_items(news_rows) { ui.styled_text([line], wraps: false) }
     }
   })
 }

@@ -6,7 +6,7 @@ import ./game { Event, Refusal }
 import ./looks { colored, plain }
 import ./plants { Plant }
 import ./stones { Edge, Stone }
-import ./trips { Hindrance, Loss }
+import ./trips { Hindrance, Loss, Plan }
 
 table edge_word(edge: Edge) -> Str {
   0         => "smooth"
@@ -52,9 +52,19 @@ pub fn for_refusal(refusal: Refusal) -> Run {
 
 pub fn hours(count: Int) -> Text { count.with_noun("hour", "hours") }
 
-pub fn for_loss(loss: Loss) -> Text {
+fn for_loss(loss: Loss) -> Text {
   fate = if loss.ending is :starved { "starve" } else { "run out of time" }
   "she'd {fate} after {hours(loss.hours)}"
+}
+
+// What both inspecting and planning say of a walk. The plan is none if there's no way.
+pub fn for_walk(found: Plan?) -> Run {
+  plan = found else return colored("There's no way there on foot.", looks.red)
+  walk = "The walk takes {hours(plan.way.hours)}"
+  match plan.arrival {
+    :with_energy(energy) => plain("{walk}, and she'd arrive with {energy} energy.")
+    :lost(loss) => colored("{walk}, but {for_loss(loss)}.", looks.red)
+  }
 }
 
 pub fn for_refused_trip(loss: Loss) -> Run { plain("She won't go: {for_loss(loss)}.") }
