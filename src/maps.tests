@@ -239,3 +239,31 @@ test "no way hides her or a bar's name on the smaller map above a plan" {
     }
   }
 }
+
+// The whole map of floodplain 42 after these keys, by rows. It has a cell for each tile, even above
+// a plan.
+fn large_map_after(keys: Str) -> List<List<Run>> {
+  var state = App.new(42)
+  copy cells_of(frame_after(edit state, keys, (140, 50)))[1..42]
+}
+
+test "the whole map shows a plant in mud until she has eaten it" {
+  expect large_map_after("m")[21][2].text == "\""
+  bare = large_map_after("iewm")[21][2]
+  expect bare.text == "-" and bare.style.background == looks.ground_look(:mud).background
+}
+
+test "a goal on a plant in mud is highlighted, and isn't an X" {
+  rows = large_map_after(each("itm", "it\x1bm"))
+  expect rows[21][2].text == "\"" and rows[21][2].style.reverse
+  expect not rows.any(row => text_of(row).contains("X"))
+}
+
+test "so is one in a cell of mud that stands for several tiles" {
+  var state = App.new(42)
+  frame = frame_after(edit state, "iwwwdddtm")
+  expect frame.text().contains("Trip to horsetail, 3 east, 2 north")
+  expect not frame.text().contains("X")
+  cells = cells_of(frame).flat_map(row => row)
+  expect text_of(cells.filter(cell => cell.style == looks.cursor_style)) == "\""
+}
