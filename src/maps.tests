@@ -1,8 +1,9 @@
 // The maps have to show the land as it is, since the player plans her way by them.
 import extra/tui { Frame, Run }
 import ./app { App }
-import ./floodplain { Spot, Stream, spot_at }
+import ./floodplain { Floodplain, Ground, Spot, Stream, spot_at }
 import ./looks
+import ./marks
 import ./screens { frame_after }
 import ./stones { Rock }
 
@@ -53,7 +54,7 @@ test "each tile around her shows its own plant, stone or ground, and whether it'
 }
 
 test "the cursor marks the spot that's being inspected" {
-  var state = App.on(floodplain.Floodplain.new(), 1)
+  var state = App.on(Floodplain.new(), 1)
   rows = cells_of(frame_after(edit state, "iddw"))
   row = rows.find_where(cells => cells.any(cell => cell.style == looks.cursor_style))
     else panic("there's a cursor")
@@ -91,7 +92,7 @@ test "a small screen shows the bars in the same places, scaled down" {
 }
 
 test "the strip at the top has the drought, her and the forest" {
-  var state = App.on(floodplain.Floodplain.new(), 1)
+  var state = App.on(Floodplain.new(), 1)
   strip = cells_of(frame_after(edit state, "{"d".repeat(10)}{" ".repeat(60)}", roomy))[1]
   expect text_of(strip) == "{"▒".repeat(3)}{"·".repeat(9)}@{"·".repeat(123)}{"▲".repeat(4)}"
 }
@@ -106,7 +107,7 @@ test "a bar's name isn't garbled by the next stream's stones, or by its bar" {
 test "each bar is marked in its place and named in full beside it, however near the next stream is" {
   rocks = [each(Rock.quartz, Rock.granite), each(Rock.all)]
   (gap, row) = (each(12, 15, 16, 17, 18, 32), each(3, 11, 28, 35))
-  var land = floodplain.Floodplain.new()
+  var land = Floodplain.new()
   for at, rock in rocks {
     x = 126 - gap + at * gap
     bar = if rock.is_good() { Spot { x, y: row } } else { none }
@@ -205,7 +206,7 @@ test "so does the whole map, at either scale" {
 }
 
 test "both maps have arrows in each direction, and an X for a bare goal" {
-  var state = App.on(floodplain.Floodplain.new(), 1)
+  var state = App.on(Floodplain.new(), 1)
   (keys, arrow) = each(("wwwwww", "↑"), ("ssssss", "↓"), ("dddddd", "→"), ("aaaaaa", "←"))
   _ = frame_after(edit state, "dddddddddi{keys}t")
   rows = cells_of(frame_after(edit state, each("", "m", "\x1b", "\x1bm")))
@@ -266,4 +267,78 @@ test "so is one in a cell of mud that stands for several tiles" {
   expect not frame.text().contains("X")
   cells = cells_of(frame).flat_map(row => row)
   expect text_of(cells.filter(cell => cell.style == looks.cursor_style)) == "\""
+}
+
+fn is_under_a_name(land: Floodplain, spot: Spot) -> Bool {
+  land.streams.any(
+    stream => stream.bar is some(bar)
+      and spot.y == bar.y
+      and 0 <= spot.x - bar.x < 2 + stream.rock.name.size
+  )
+}
+
+// The keys end on the whole map, where the plants have to be just those that are alive.
+fn check_plants(take state: App, keys: Str) {
+  rows = copy cells_of(frame_after(edit state, keys, (140, 50)))[1..42]
+  journey = state.journey
+  marked = Map.of_pairs(marks.along(state.way()))
+  for spot in floodplain.all_spots() {
+    if spot == journey.spot or is_under_a_name(journey.plain, spot) { continue }
+    cell = rows[spot.y][spot.x]
+    is_alive = journey.plain.tile(spot).plant is not none and journey.hour < 66 + 2 * spot.x
+    expect (cell.text == "\"") == is_alive
+    if is_alive {
+      expect cell.style.underline == (marked.has(spot) or state.cursor() == spot)
+      expect cell.style.reverse == (state.way()?.to == spot or state.cursor() == spot)
+    }
+  }
+}
+
+test "with a cell for each tile, the whole map shows and marks just the living plants" (
+  seed: u32,
+  rests: u8,
+  view: u8,
+) {
+  set_time_limit(120s)
+  var state = App.new(seed)
+  for _ in 0..Int(rests) % 134 { state.press(:char(' ')) }
+  keys = ["m", "itm", "it\x1bm", "tttm", "tttt\x1bm"]
+  check_plants(state, keys[Int(view) % keys.size])
+}
+
+// All of the plain but the forest has this ground, with moss scattered over it.
+fn mossy(ground: Ground) -> App {
+  var land = Floodplain.new()
+  for spot in floodplain.all_spots() {
+    if spot.x >= 136 { continue }
+    land.tile(spot).ground = ground
+    if (spot.x + 3 * spot.y) % 11 == 0 { land.tile(spot).plant = :moss }
+  }
+
+  App.on(land, 1)
+}
+
+test "it does so whatever ground they grow on" {
+  check_plants(mossy(each(Ground.all)), each("m", "itm"))
+}
+
+// Each cell of the screen that's a plant, with how it's marked.
+fn plants_on(take state: App, keys: Str, size: (Int, Int)) -> List<List<(Bool, Bool)?>> {
+  cells_of(frame_after(edit state, keys, size)).map(row => row.map(cell => if cell.text == "\"" {
+    (cell.style.underline, cell.style.reverse)
+  } else {
+    none
+  }))
+}
+
+test "at any size, mud shows and marks its plants as meadow does" (
+  wider: u8,
+  taller: u8,
+  view: u8,
+) {
+  set_time_limit(120s)
+  size = (80 + Int(wider) % 80, 24 + Int(taller) % 30)
+  far_moss = "i{"d".repeat(22)}t"
+  keys = ["m", "{far_moss}m", "{far_moss}\x1bm"][Int(view) % 3]
+  expect plants_on(mossy(:mud), keys, size) == plants_on(mossy(:meadow), keys, size)
 }
