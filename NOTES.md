@@ -18,6 +18,7 @@
 11. On a trip to eat, she eats the chosen plant and nothing else, and with the same stones it yields what inspecting said.
 12. A refused trip to eat costs her nothing, and leaves her kept goal as it was.
 13. What inspecting says of the walk is what the plan says for that spot, and looking costs her nothing.
+14. With a cell for each tile, the whole map shows every living plant that she or a bar's name doesn't cover, and no others.
 
 ## Other rules
 - Time passes only when she acts. Eating, gulping, coughing and resting each take an hour and 3 energy. Inspecting, planning, the map and the help are free.

@@ -24,8 +24,10 @@ It needs a UTF-8 terminal of at least 80 by 24, and shows more of the land in a 
 
 A plant's color shows how well her present stones would grind it, from green to red, and inspecting it gives the exact energy. If it isn't at her feet, inspecting also tells of the walk, as a plan would: its hours and her energy on arrival, or when she'd starve or run out of time, or that there's no way. Swallow two or three sandstones at the first stream, and then look at the map for quartz or granite. Keep some food in her gut for the bare stretches, and cough up a stone once it grinds too little for its weight.
 
+The whole map shows the living plants of meadow and mud as `"`, unless she or a bar's name covers them. It has a cell for each tile in a terminal of 140 by 43, or 140 by 49 above a plan. In a smaller one a cell stands for several tiles, and if it's drawn as some other ground, such as a stream, it leaves its plants out.
+
 ### Trips
-A plan gives the hours of the quickest way to its goal, her energy on arrival, the detour, the hours that she'd have to spare at the forest, and what a plant there would yield. The maps show the way with arrows and the goal with an X. Plants, stones and names on the way are underlined instead, and one at the goal is highlighted.
+A plan gives the hours of the quickest way to its goal, her energy on arrival, the detour, the hours that she'd have to spare at the forest, and what a plant there would yield. The maps show the way with arrows and the goal with an X. Where a map shows a plant, a stone or a name on the way, that's underlined instead, and one at the goal is highlighted.
 
 | Key | While planning |
 |-|-|
@@ -79,6 +81,7 @@ The claims compare the code with rules that are written apart from it, in src/di
 - On the screen, the gut's rows, the plants' colors and what inspecting says are set beside what her gut then really does, for generated stones and meals.
 - Inspecting a plant tells of the same walk as the plan, and `e` then takes it, for generated journeys. At 80 by 24 it's uncut, and her gut and a refusal still show.
 - The maps show each tile, the drought, the bars and her where they are, on 10 floodplains. The bars' names stay whole beside a near stream, and every mark shows with 16 colors.
+- With a cell for each tile, the whole map shows and marks just the living plants, on generated floodplains. At any size, mud shows them as meadow does.
 - The way agrees with a separate, plain search, step for step. A trip leaves the rest as the walking keys would too, such as the order in her gut and the way that she faces.
 - Choosing, keeping and dropping a goal, and that a refused `e` leaves the kept one alone. The plan's words at 80 by 24, and the news of a trip. Both maps mark just the way and the goal, and the marks hide no plant, stone or name.
 - The keys let her choose any stone of a pile that fits.

@@ -45,6 +45,12 @@ test "every ground, stone and plant shows on both maps, wet or dry, however few 
   expect invisible_marks(frame, each(ColorSupport.ansi16, :ansi256, :true_color)) == []
 }
 
+test "the whole map's plants show on meadow and mud, however few the colors" {
+  var state = App.new(42)
+  frame = frame_after(edit state, "m", (140, 50))
+  expect invisible_marks(frame, each(ColorSupport.ansi16, :ansi256, :true_color)) == []
+}
+
 test "the way and the goal show on every ground, wet or dry, however few the colors" {
   var land = Floodplain.new()
   ground = each(Ground.all.filter(kind => kind.hours is not none))

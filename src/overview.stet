@@ -122,7 +122,9 @@ fn block_look(journey: Game, block: [Spot], mark: Mark?) -> Run {
   is_dry = block[0].x < journey.dry_columns()
   background = if is_dry { looks.parched } else { look.background }
 
-  if ground is :meadow and block.any(spot => journey.plant_at(spot) is not none) {
+  // A block of several tiles that's drawn as other ground shows that ground, and not its plants.
+  shows_plants = block.size == 1 or ground is :meadow | :mud
+  if shows_plants and block.any(spot => journey.plant_at(spot) is not none) {
     return marks.on_thing(Run { text: "\"", style: Style { color: looks.leaf, background } }, mark)
   }
 
