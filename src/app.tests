@@ -274,6 +274,7 @@ test "she has no goal at first, or after x, only one with no way, reaching it or
     "",
     "t{esc}tx",
     "t{esc}iwatx",
+    "t{esc}iwtx",
     "{rests(54)}t\rxiwat{esc}",
     "iwt{esc}",
     "it{esc}.",
@@ -291,6 +292,15 @@ test "Esc on a goal with no way leaves her with the goal that she had kept" {
   sees(edit state, "iwat", ["Trip to deep pool", "There's no way there on foot."])
   sees(edit state, esc, [])
   expect state == after("t{esc}")
+  sees(edit state, ".", [" 390 ", "133 steps to go · 334 hours left"])
+}
+
+test "so does Esc on her own spot" {
+  var state = after("t{esc}")
+  sees(edit state, "iwt", ["at her feet", "esc keep goal"])
+  sees(edit state, esc, [])
+  expect state.kept?.to == quartz_bar and state == after("t{esc}")
+  expect frame_after(edit state, "").text().count("→") > 10
   sees(edit state, ".", [" 390 ", "133 steps to go · 334 hours left"])
 }
 
