@@ -553,6 +553,33 @@ test "inspecting a plant says if she'd starve on the way, and a refusal shows to
   sees(edit state, "e", [walk, "She won't go: she'd starve after 2 hours."])
 }
 
+const passed_goal = "She passed her goal."
+
+test "the news says if a trip to eat passes over her goal, but not if it ends there" {
+  (to_goal, is_passed) = each(("tdw{esc}tds", true), ("tdd{esc}t", false))
+  var state = after(to_goal)
+  sees(edit state, "e", [
+    " 147 ",
+    "285 hours left",
+    "She eats the horsetail: 51 hours in all, and 0 energy from earlier meals.",
+  ])
+  expect frame_after(edit state, "").text().contains(passed_goal) == is_passed
+  sees(edit state, ".", [no_goal])
+}
+
+test "the news has room for the plant, the hours, the meals, a smooth stone and a passed goal" {
+  var stomach = Gut.new()
+  expect stomach.swallow_stone(Stone { rock: :mudstone, edge: 1 })
+  expect stomach.swallow_plant(:cycad) and stomach.swallow_plant(:cycad)
+  for _ in 0..5 { expect stomach.swallow_plant(:moss) }
+  var state = App { seed: 1, journey: near(:tree_fern, 100, 600, 300, stomach) }
+  sees(edit state, "idt{esc}i{"d".repeat(100)}e", [
+    "She eats the tree fern: 101 hours in all, and 108 energy from earlier meals.",
+    "A stone has worn smooth. It's only dead weight now.",
+    passed_goal,
+  ])
+}
+
 // Starts inspecting, and moves the cursor to the spot.
 fn look_at(edit state: App, spot: Spot) {
   state.press(:char('i'))
