@@ -657,3 +657,65 @@ test "a long line about a walk is uncut, beside a full gut" {
   ])
   expect gut_on(frame_after(edit full, "").text()) == gut
 }
+
+// She's shut in with 14 other tiles, so that her ways often cross. All have moss but one, a pool.
+fn in_a_clearing() -> App {
+  var land = Floodplain.new()
+  for spot in floodplain.all_spots() {
+    is_inside = spot.x < 5 and (spot.y - start.y).abs() <= 1
+    land.tile(spot) = if is_inside {
+      Tile { ground: :meadow, plant: :moss }
+    } else {
+      Tile { ground: :thicket }
+    }
+  }
+
+  land.tile(Spot { x: 1, y: 19 }) = Tile { ground: :pool }
+  App.on(land, 1)
+}
+
+// Types the key, and expects her to have the goal that the player would think she has.
+fn check_goal(edit state: App, key: Str) {
+  before = copy state
+  screen = frame_after(edit state, key).text()
+  var goal = before.kept?.to
+  if before.mode is :planning(planning) and state.mode is :roaming {
+    is_another = planning.plan is not none and planning.goal != before.journey.spot
+    if key == esc and is_another { goal = planning.goal }
+    if key == "x" or key == "\r" { goal = none }
+  }
+
+  if goal == state.journey.spot { goal = none }
+  is_told = state.journey.hour > before.journey.hour
+    and state.news.any(line => not line.style.dim and line.text.contains(passed_goal))
+  if is_told {
+    expect screen.contains(passed_goal) and goal is not none
+    goal = none
+  }
+
+  expect state.kept?.to == goal
+}
+
+// `look` inspects a spot in the clearing, and types one of several things there.
+type Move = look(column: u8, row: u8, choice: u8) | key(u8)
+
+test "a kept goal goes only if it's canceled, replaced, stopped on or said to be passed" (
+  moves: List<Move>,
+) {
+  set_time_limit(120s)
+  var state = in_a_clearing()
+  for key in "idt{esc}".char_list() { check_goal(edit state, "{key}") }
+  for move in moves.first_items(12) {
+    keys = match move {
+      :look(column, row, choice) => {
+        if state.mode is not :roaming { check_goal(edit state, esc) }
+        look_at(edit state, Spot { x: Int(column) % 5, y: 19 + Int(row) % 3 })
+        ["t{esc}", "e", "te", "tm{esc}", "e", "t\r", "tx"][Int(choice) % 7]
+      }
+      :key(choice) => "..wasdegcitm ?x\r{esc}"[Int(choice) % 17..][..1]
+    }
+
+    for key in keys.char_list() { check_goal(edit state, "{key}") }
+    if state.mode is :ended(_) { return }
+  }
+}
