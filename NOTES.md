@@ -2,7 +2,6 @@
 
 ## Open questions about the spec
 - Should a trip to eat be refused if she'd survive the walk, but starve or run out of time in the hour of eating? The ticket doesn't list that refusal. Here it's refused, even for a plant at her feet, since a trip never loses the journey (rule 9). `e` while she roams still takes that hour.
-- Should she still have her kept goal after a trip to eat has led over it? Here she has reached it, so it's dropped, as it would be by hand (rule 9). It could stay, so that `.` takes her back to it.
 
 ## Rules that must always hold
 1. Stones and food together never take more room than her stomach has, and whatever fits can be swallowed.

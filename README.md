@@ -40,7 +40,7 @@ A plan gives the hours of the quickest way to its goal, her energy on arrival, t
 | Esc | leaves and keeps the goal, so that she can forage on the way. If there's no way to it, she keeps the one that she had |
 | `x` | leaves with no goal |
 
-Enter cancels a kept goal, but `e` doesn't, so she can forage with `i` and `e` and then go on with `.`. She won't go and eat if the plant will have withered or won't fit when she arrives, or if she wouldn't last the walk and the hour of eating. The plan's figures leave that hour out.
+Enter cancels a kept goal, but `e` doesn't, so she can forage with `i` and `e` and then go on with `.`. The exception is a trip to eat that reaches the goal, which drops it. If the trip passes over the goal and ends elsewhere, the news says so. She won't go and eat if the plant will have withered or won't fit when she arrives, or if she wouldn't last the walk and the hour of eating. The plan's figures leave that hour out.
 
 ## What's proved
 The claims compare the code with rules that are written apart from it, in src/digestion.stet, src/game_rules.stet, src/landscape_rules.stet, src/routes.stet, src/way_rules.stet and src/trip_rules.stet. Both read the same tables of plants and rocks, so no proof says that the numbers in those are right.

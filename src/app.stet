@@ -222,9 +222,12 @@ fn App.go_and_eat(edit self, goal: Spot) {
   for step in way.steps { @face(step) }
 
   // She reaches a kept goal even in passing, as she would by hand.
-  if @kept?.to is some(kept) and way.leads_over(kept) { @keep(none) }
+  passed_goal = @kept?.to is some(kept) and kept != way.to and way.leads_over(kept)
+  if passed_goal { @keep(none) }
   @mode = :roaming
-  @catch_up(words.for_trip_to_eat(plant, @journey.hour - set_out, @journey.history[known..]))
+  @catch_up(
+    words.for_trip_to_eat(plant, @journey.hour - set_out, @journey.history[known..], passed_goal)
+  )
 }
 
 fn App.refuse(edit self, refusal: Run) {

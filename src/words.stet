@@ -92,12 +92,17 @@ pub fn for_trip(hours_taken: Int, events: [Event]) -> List<Run> {
   )
 }
 
-pub fn for_trip_to_eat(plant: Plant, hours_taken: Int, events: [Event]) -> List<Run> {
+pub fn for_trip_to_eat(plant: Plant, hours_taken: Int, events: [Event], passed_goal: Bool) -> List<Run> {
   energy = total_yield(events)
-  with_wear(
+  lines = with_wear(
     "She eats the {plant.title}: {hours(hours_taken)} in all, and {energy} energy from earlier meals.",
     events,
   )
+  if not passed_goal { return lines }
+
+  // The news has two rows, so the goal shares the second with a stone that wore smooth.
+  wear = if lines is [_, stone] { "{stone.text} " } else { "" }
+  [lines[0], colored("{wear}She passed her goal.", looks.orange)]
 }
 
 // A trip's meals are told together, so that they fit.
