@@ -674,48 +674,71 @@ fn in_a_clearing() -> App {
   App.on(land, 1)
 }
 
-// Types the key, and expects her to have the goal that the player would think she has.
-fn check_goal(edit state: App, key: Str) {
-  before = copy state
-  screen = frame_after(edit state, key).text()
-  var goal = before.kept?.to
-  if before.mode is :planning(planning) and state.mode is :roaming {
-    is_another = planning.plan is not none and planning.goal != before.journey.spot
-    if key == esc and is_another { goal = planning.goal }
-    if key == "x" or key == "\r" { goal = none }
+// Presses the key, and expects her to have the goal that the player would think she has.
+fn check_goal(edit state: App, key: Key) {
+  (mode, spot, hour) = (copy state.mode, state.journey.spot, state.journey.hour)
+  var goal = state.kept?.to
+  state.press(key)
+  if mode is :planning(planning) and state.mode is :roaming {
+    if key is :escape and planning.plan is not none and planning.goal != spot {
+      goal = planning.goal
+    }
+
+    if key is :char('x') | :enter { goal = none }
   }
 
   if goal == state.journey.spot { goal = none }
-  is_told = state.journey.hour > before.journey.hour
+  is_told = state.journey.hour > hour
     and state.news.any(line => not line.style.dim and line.text.contains(passed_goal))
   if is_told {
-    expect screen.contains(passed_goal) and goal is not none
+    expect goal is not none
+    sees(edit state, "", [passed_goal])
     goal = none
   }
 
   expect state.kept?.to == goal
 }
 
-// `look` inspects a spot in the clearing, and types one of several things there.
-type Move = look(column: u8, row: u8, choice: u8) | key(u8)
+fn check_goal_through(edit state: App, keys: Str) {
+  for char in keys.char_list() {
+    check_goal(edit state, match char {
+      '\x1b' => :escape
+      '\r' => :enter
+      else => :char(char)
+    })
+  }
+}
+
+// What the player may type while inspecting a spot.
+const uses: List<Text> = ["t{esc}", "e", "te", "tm{esc}", "t\r", "tx", "x"]
+
+test "whatever is done with one spot, a goal on another stays unless the player knows" {
+  var state = in_a_clearing()
+  check_goal_through(edit state, "it{esc}")
+  expect state.kept?.to == Spot { x: 3, y: 20 }
+  look_at(edit state, Spot { x: each(1..5), y: each(19, 20) })
+  check_goal_through(edit state, each(uses))
+}
+
+type Move = look(column: u8, row: u8, use: u8) | key(u8)
 
 test "a kept goal goes only if it's canceled, replaced, stopped on or said to be passed" (
   moves: List<Move>,
 ) {
   set_time_limit(120s)
   var state = in_a_clearing()
-  for key in "idt{esc}".char_list() { check_goal(edit state, "{key}") }
+  check_goal_through(edit state, "idt{esc}")
   for move in moves.first_items(12) {
-    keys = match move {
-      :look(column, row, choice) => {
-        if state.mode is not :roaming { check_goal(edit state, esc) }
+    match move {
+      :look(column, row, use) => {
+        if state.mode is not :roaming { check_goal(edit state, :escape) }
         look_at(edit state, Spot { x: Int(column) % 5, y: 19 + Int(row) % 3 })
-        ["t{esc}", "e", "te", "tm{esc}", "e", "t\r", "tx"][Int(choice) % 7]
+        check_goal_through(edit state, uses[Int(use) % uses.size])
       }
-      :key(choice) => "..wasdegcitm ?x\r{esc}"[Int(choice) % 17..][..1]
+      :key(choice) =>
+        check_goal_through(edit state, "..wasdegcitm ?x\r{esc}"[Int(choice) % 17..][..1])
     }
 
-    for key in keys.char_list() { check_goal(edit state, "{key}") }
     if state.mode is :ended(_) { return }
   }
 }
