@@ -18,6 +18,7 @@
 12. A refused trip to eat costs her nothing, and leaves her kept goal as it was.
 13. What inspecting says of the walk is what the plan says for that spot, and looking costs her nothing.
 14. With a cell for each tile, the whole map shows every living plant that she or a bar's name doesn't cover, and no others.
+15. During a journey, a kept goal goes only when the player cancels or replaces it, when she stops on it, or when the news says that she passed it.
 
 ## Other rules
 - Time passes only when she acts. Eating, gulping, coughing and resting each take an hour and 3 energy. Inspecting, planning, the map and the help are free.
@@ -48,6 +49,6 @@
 - A trip with no way, or on which she'd starve or run out of time, is refused with the reason, and planning goes on. The reason shows below the plan, in place of the news, until the goal moves. A trip to her own spot costs nothing.
 - A trip to eat takes the quickest way, and ends with the usual hour of eating. Afterward she's roaming. Its news names the plant, and is otherwise a trip's, with the hour of eating counted. The plan's figures are those of the walk alone.
 - A trip to eat is refused for the first of these that applies: Enter would be refused, no plant is growing there, the plant will have withered when she arrives, it won't fit in her gut then, or the hour of eating would lose the journey. She doesn't wait for room, but a meal that leaves during the walk makes some. Inspecting or planning goes on, and the reason shows in place of the news until the spot or the goal moves.
-- A goal is kept only if there's a way to it and she isn't on it. Esc on a goal with no way leaves her with the one that she had kept before, if any.
+- A goal is kept only if there's a way to it and she isn't on it. Esc on a goal with no way, or on her own spot, leaves her with the one that she had kept before, if any.
 - A kept goal's way is worked out afresh after each action. The goal is dropped when she reaches it, even in passing on a trip to eat, and when she goes on a trip by Enter or starts again.
 - A step toward a kept goal is refused if it would lose the journey. The walking keys take even a fatal step.

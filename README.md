@@ -37,7 +37,7 @@ A plan gives the hours of the quickest way to its goal, her energy on arrival, t
 | `m` | switches maps |
 | Enter | walks her all the way, eating nothing, unless she'd starve or run out of time |
 | `e` | walks her to the plant at the goal, and she eats it |
-| Esc | leaves and keeps the goal, so that she can forage on the way. If there's no way to it, she keeps the one that she had |
+| Esc | leaves and keeps the goal, so that she can forage on the way. If there's no way to it, or it's her own spot, she keeps the one that she had |
 | `x` | leaves with no goal |
 
 Enter cancels a kept goal, but `e` doesn't, so she can forage with `i` and `e` and then go on with `.`. The exception is a trip to eat that reaches the goal, which drops it. If the trip passes over the goal and ends elsewhere, the news says so. She won't go and eat if the plant will have withered or won't fit when she arrives, or if she wouldn't last the walk and the hour of eating. The plan's figures leave that hour out.
@@ -83,7 +83,7 @@ The claims compare the code with rules that are written apart from it, in src/di
 - The maps show each tile, the drought, the bars and her where they are, on 10 floodplains. The bars' names stay whole beside a near stream, and every mark shows with 16 colors.
 - With a cell for each tile, the whole map shows and marks just the living plants, on generated floodplains. At any size, mud shows them as meadow does.
 - The way agrees with a separate, plain search, step for step. A trip leaves the rest as the walking keys would too, such as the order in her gut and the way that she faces.
-- Choosing, keeping and dropping a goal, and that a refused `e` leaves the kept one alone. The plan's words at 80 by 24, and the news of a trip. Both maps mark just the way and the goal, and the marks hide no plant, stone or name.
+- Choosing, keeping and dropping a goal, and that a refused `e` leaves the kept one alone. For generated keys, a kept goal goes only if it's canceled, replaced or stopped on, or the news says that she passed it. The plan's words at 80 by 24, and the news of a trip. Both maps mark just the way and the goal, and the marks hide no plant, stone or name.
 - The keys let her choose any stone of a pile that fits.
 - The whole game agrees with a separate, plain model, on all kinds of ground, through the drought and to each ending. That also covers the place that a stone keeps among the food as the gut churns.
 - Simple automatic players can win each of the first 200 floodplains. Of 40, they win none without stones, and more if they detour for good ones. A search that was run once, and isn't kept, found a win on all of the 100,000 floodplains that a random start draws from. A win isn't promised for every one.

@@ -179,7 +179,8 @@ fn App.press_planning(edit self, key: Key, planning: Planning) {
       @mode = :planning(Planning { ..planning, on_whole_map: not planning.on_whole_map })
     :enter => @go(planning)
     :char('e') => @go_and_eat(goal)
-    :escape => @stop_planning(planning.plan?.way else @kept)
+    :escape =>
+      @stop_planning(if goal == @journey.spot { @kept } else { planning.plan?.way else @kept })
     :char('x') => @stop_planning(none)
     else => {}
   }

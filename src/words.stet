@@ -92,7 +92,12 @@ pub fn for_trip(hours_taken: Int, events: [Event]) -> List<Run> {
   )
 }
 
-pub fn for_trip_to_eat(plant: Plant, hours_taken: Int, events: [Event], passed_goal: Bool) -> List<Run> {
+pub fn for_trip_to_eat(
+  plant: Plant,
+  hours_taken: Int,
+  events: [Event],
+  passed_goal: Bool,
+) -> List<Run> {
   energy = total_yield(events)
   lines = with_wear(
     "She eats the {plant.title}: {hours(hours_taken)} in all, and {energy} energy from earlier meals.",
