@@ -195,6 +195,16 @@ test "the ending stays until another journey is chosen" {
   expect state.seed == seed and state.journey == Game.new(landscape.generate(seed))
 }
 
+test "floodplain 0 comes after the last one" {
+  var state = App.new(4294967295)
+  expect not screen_of(edit state, " ".repeat(133)).contains("Too hungry")
+  expect screen_of(edit state, " ").contains("Too hungry · floodplain 4294967295 ")
+  (key, seed) = each(("n", 0), ("r", 4294967295))
+  _ = screen_of(edit state, key)
+  expect state == App.new(seed)
+  expect screen_of(edit state, "?").contains("Stones for Supper · floodplain {seed} ")
+}
+
 test "no keys can upset it" (choices: List<u8>) {
   var state = picnic()
   keys = "wasdddeeggcci\t\rm ?x\x1btt."
