@@ -11,6 +11,10 @@ import ./words
 
 pub const news_lines = 2
 
+// A floodplain's number. The command line takes the same type, so any that's played can be asked
+// for again.
+pub type Seed = u32
+
 // `walk` tells of the walk to a living plant that isn't at her feet. `refusal` says why she didn't
 // go, until the spot moves.
 pub data Inspecting { spot: Spot, walk: Run?, refusal: Run? = none }
@@ -31,7 +35,7 @@ pub type Mode =
   | choosing_from_pile(Int)  // to gulp, by its place in the pile at her feet
 
 pub type App {
-  pub readonly seed: Int,
+  pub readonly seed: Seed,
   pub readonly journey: Game,
   pub readonly mode: Mode = :roaming,
   pub readonly kept: Way? = none,  // from her to the kept goal, which is never her own spot
@@ -40,9 +44,9 @@ pub type App {
   pub readonly has_quit: Bool = false,
 }
 
-pub fn App.new(seed: Int) -> App { App.on(landscape.generate(seed), seed) }
+pub fn App.new(seed: Seed) -> App { App.on(landscape.generate(seed), seed) }
 
-pub fn App.on(take plain: Floodplain, seed: Int) -> App {
+pub fn App.on(take plain: Floodplain, seed: Seed) -> App {
   App { seed, journey: Game.new(plain), news: [words.first_hint()] }
 }
 

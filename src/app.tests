@@ -12,7 +12,7 @@ fn sees(edit state: App, keys: Str, texts: [Str]) {
   for text in texts { expect screen.contains(text) }
 }
 
-fn after(keys: Str, seed: Int = 42) -> App {
+fn after(keys: Str, seed: Seed = 42) -> App {
   var state = App.new(seed)
   _ = frame_after(edit state, keys)
   state

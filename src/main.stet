@@ -6,12 +6,12 @@ import io
 import screen_io { ScreenIo }
 import terminal
 import extra/term_ui as ui
-import ./app { App }
+import ./app { App, Seed }
 import ./view
 
 // Leads a young dinosaur across a floodplain before the dry season.
 data Options {
-  seed: u32?,  // the number of the floodplain to cross, or else a random one
+  seed: Seed?,  // the number of the floodplain to cross, or else a random one
 }
 
 Options is cli.Cli { seed as "FLOODPLAIN" }
@@ -38,7 +38,7 @@ fn run_on_screen(edit state: App) -> ui.Ending {
 
 fn main() -> u8 {
   options = cli.read<Options>("stones-for-supper") catch e { return cli.report(e) }
-  var state = App.new(if options.seed is some(seed) { seed } else { Random.below(random_seeds) })
+  var state = App.new(options.seed else Seed(Random.below(random_seeds)))
   state.show_help()
   ending = run_on_screen(edit state) catch e {
     return io.report(1, "stones-for-supper: can't use the terminal: {e}")

@@ -1,6 +1,6 @@
 // The maps have to show the land as it is, since the player plans her way by them.
 import extra/tui { Frame, Run }
-import ./app { App }
+import ./app { App, Seed }
 import ./floodplain { Floodplain, Ground, Spot, Stream, spot_at }
 import ./looks
 import ./marks
@@ -16,7 +16,7 @@ fn cells_of(frame: Frame) -> List<List<Run>> {
 fn text_of(cells: [Run]) -> Text { cells.map(cell => cell.text).join("") }
 
 // Somewhere east of the start, after some 80 hours, with the drought in sight behind her.
-fn well_under_way(seed: Int) -> App {
+fn well_under_way(seed: Seed) -> App {
   var state = App.new(seed)
   _ = frame_after(edit state, "dwds".repeat(6))
   while state.journey.hour < 76 { _ = frame_after(edit state, " ") }
@@ -25,7 +25,7 @@ fn well_under_way(seed: Int) -> App {
 }
 
 test "each tile around her shows its own plant, stone or ground, and whether it's dry" {
-  var state = well_under_way(each(0..10))
+  var state = well_under_way(Seed(each(0..10)))
   journey = state.journey
   rows = cells_of(frame_after(edit state, ""))[2..17].map(row => copy row[..48])
   her_row = rows.find_where(row => row.any(cell => cell.text == "@")) else panic("she's in view")
@@ -66,7 +66,7 @@ test "the cursor marks the spot that's being inspected" {
 const roomy = (140, 43)
 
 test "the whole map has her, each gravel bar and each stream where they really are" {
-  var state = well_under_way(each(0..10))
+  var state = well_under_way(Seed(each(0..10)))
   journey = state.journey
   rows = copy cells_of(frame_after(edit state, "m", roomy))[1..]
   expect rows[journey.spot.y][journey.spot.x].text == "@"
@@ -83,7 +83,7 @@ test "the whole map has her, each gravel bar and each stream where they really a
 }
 
 test "a small screen shows the bars in the same places, scaled down" {
-  var state = App.new(each(0..10))
+  var state = App.new(Seed(each(0..10)))
   rows = copy cells_of(frame_after(edit state, "m"))[1..]
   for stream in state.journey.plain.streams {
     bar = stream.bar else continue
@@ -126,7 +126,7 @@ test "each bar is marked in its place and named in full beside it, however near 
 }
 
 test "the strip at the top has each stream's rock, where its bar or its middle is" {
-  var state = App.new(each(0..10))
+  var state = App.new(Seed(each(0..10)))
   strip = cells_of(frame_after(edit state, "", roomy))[1]
   for stream in state.journey.plain.streams {
     expect strip[stream.bar?.x else stream.course[20]].text == looks.rock_symbol(stream.rock).trim()
@@ -229,7 +229,7 @@ test "the cursor marks the goal that's being planned, even if there's no way to 
 }
 
 test "no way hides her or a bar's name on the smaller map above a plan" {
-  var state = App.new(each(each(0..20), 202, 1375))
+  var state = App.new(Seed(each(each(0..20), 202, 1375)))
   bars = state.journey.plain.streams.filter(stream => stream.bar is not none)
   _ = frame_after(edit state, "m")
   for _ in 0..=bars.size {

@@ -165,7 +165,7 @@ test "inspecting goes around the nearest things, or anywhere with the arrows" {
 }
 
 test "the map names every gravel bar, and looking at it takes no time" {
-  var state = App.new(each(0..10))
+  var state = App.new(u32(each(0..10)))
   screen = screen_of(edit state, "m")
   bars = state.journey.plain.streams.count(stream => stream.bar is not none)
   expect screen.count("◆ quartz") + screen.count("■ granite") == bars and screen.contains("@")
@@ -201,7 +201,7 @@ test "floodplain 0 comes after the last one" {
   expect screen_of(edit state, " ").contains("Too hungry · floodplain 4294967295 ")
   (key, seed) = each(("n", 0), ("r", 4294967295))
   _ = screen_of(edit state, key)
-  expect state == App.new(seed)
+  expect state == App.new(u32(seed))
   expect screen_of(edit state, "?").contains("Stones for Supper · floodplain {seed} ")
 }
 
