@@ -39,7 +39,7 @@
 - A stone that she coughs up lands at her feet, and can be swallowed again. Food can't be coughed up.
 - A floodplain needs a way across, but needn't be winnable.
 - There are six streams. The first has sandstone, and two or three of the others have a gravel bar of quartz or granite. The map shows them all from the start.
-- Nothing is saved. After an ending, the next floodplain is the one with the next number.
+- Nothing is saved. After an ending, the next floodplain is the one with the next number, and 0 comes after 4294967295.
 - A plan's goal starts on the inspected spot, else on the kept goal, else on the gravel bar that inspecting the ground names, else on the forest. Planning that starts from the whole map stays on it. Keys that planning doesn't use do nothing.
 - The way takes the fewest hours. Where steps are equally quick she prefers east, then north, south and west. Any goal in the forest means the nearest forest, and no other way enters it.
 - The plan says that she'd starve or run out of time even if that's in the hour that she arrives, unless she arrives in the forest. If both come in the same hour, she'd starve.

@@ -130,7 +130,7 @@ fn App.quit(edit self) {
 // Other keys do nothing, so that an arrow that's still held down can't skip the ending.
 fn App.press_ended(edit self, key: Key) {
   match key {
-    :char('n') => self = App.new(@seed + 1)
+    :char('n') => self = App.new(@seed +% 1)  // After the last comes 0.
     :char('r') => self = App.new(@seed)
     :char('q') => @has_quit = true
     else => {}
