@@ -1,7 +1,7 @@
 # Notes
 
 ## Open questions about the spec
-- Should a trip to eat be refused if she'd survive the walk, but starve or run out of time in the hour of eating? The ticket doesn't list that refusal. Here it's refused, even for a plant at her feet, since a trip never loses the journey (rule 9). `e` while she roams still takes that hour.
+None.
 
 ## Rules that must always hold
 1. Stones and food together never take more room than her stomach has, and whatever fits can be swallowed.
@@ -39,6 +39,8 @@
 - A stone that she coughs up lands at her feet, and can be swallowed again. Food can't be coughed up.
 - A floodplain needs a way across, but needn't be winnable.
 - There are six streams. The first has sandstone, and two or three of the others have a gravel bar of quartz or granite. The map shows them all from the start.
+- The ending's share of the energy judges her grinding, so it counts what she was too full to store.
+- Alt with a letter acts as Esc and then that letter. The exception is a capital O, since Esc and O begin some terminals' arrow keys.
 - Nothing is saved. After an ending, the next floodplain is the one with the next number, and 0 comes after 4294967295.
 - A plan's goal starts on the inspected spot, else on the kept goal, else on the gravel bar that inspecting the ground names, else on the forest. Planning that starts from the whole map stays on it. Keys that planning doesn't use do nothing.
 - The way takes the fewest hours. Where steps are equally quick she prefers east, then north, south and west. Any goal in the forest means the nearest forest, and no other way enters it.
@@ -49,6 +51,7 @@
 - A trip with no way, or on which she'd starve or run out of time, is refused with the reason, and planning goes on. The reason shows below the plan, in place of the news, until the goal moves. A trip to her own spot costs nothing.
 - A trip to eat takes the quickest way, and ends with the usual hour of eating. Afterward she's roaming. Its news names the plant, and is otherwise a trip's, with the hour of eating counted. The plan's figures are those of the walk alone.
 - A trip to eat is refused for the first of these that applies: Enter would be refused, no plant is growing there, the plant will have withered when she arrives, it won't fit in her gut then, or the hour of eating would lose the journey. She doesn't wait for room, but a meal that leaves during the walk makes some. Inspecting or planning goes on, and the reason shows in place of the news until the spot or the goal moves.
+- That last refusal applies even to a plant at her feet, and the reason's hours include it. `e` while she roams takes even a fatal hour.
 - A goal is kept only if there's a way to it and she isn't on it. Esc on a goal with no way, or on her own spot, leaves her with the one that she had kept before, if any.
 - A kept goal's way is worked out afresh after each action. The goal is dropped when she reaches it, even in passing on a trip to eat, and when she goes on a trip by Enter or starts again.
 - A step toward a kept goal is refused if it would lose the journey. The walking keys take even a fatal step.

@@ -172,6 +172,12 @@ test "the yield includes what she was too full for" {
   expect state.journey.energy == 586
 }
 
+test "so does the ending's share of the energy" {
+  var state = App { seed: 1, journey: nearly_full() }
+  sees(edit state, " ", ["+120 energy. She's too full for 107 of it."])
+  sees(edit state, rests(200), ["Too hungry", "From 1 meal, she got 100% of the energy."])
+}
+
 test "the news adds up several meals, and tells of a stone that wore smooth" {
   var stomach = Gut.new()
   expect stomach.swallow_stone(Stone { rock: :mudstone, edge: 1 })

@@ -19,6 +19,16 @@ test "q quits, and the terminal is put back" {
   expect Stdout.out.contains("Stones for Supper")
 }
 
+test "Alt with a letter acts as Esc and then that letter" {
+  // Planning has no use for q, so Alt-q can only quit by leaving the plan first.
+  run_as_written()
+  Stdin.after(1s, " t")
+  (keys, exit_code) = each(("\x1bq", 0), ("q", 130))
+  Stdin.after(2s, keys)
+  Stdin.after(3s, "\x03")
+  expect main() == exit_code
+}
+
 test "Ctrl-C isn't a success" {
   run_as_written()
   Stdin.after(1s, "\x03")
