@@ -49,7 +49,9 @@ fn main() {
   wait_for(terminal, edit screen, "Trip to evergreen forest")
   terminal.add("e".bytes)
   wait_for(terminal, edit screen, "She won't go: she'd starve after 80 hours.")
-  terminal.add("xie".bytes)
+  terminal.add("xi".bytes)
+  wait_for(terminal, edit screen, "The walk takes 2 hours, and she'd arrive with 390 energy.")
+  terminal.add("e".bytes)
   wait_for(terminal, edit screen, "She eats the fern: 3 hours in all")
   terminal.add("t\r".bytes)
   wait_for(terminal, edit screen, "and her meals yield 15 energy on the way.")
