@@ -58,9 +58,9 @@ The claims compare the code with rules that are written apart from it, in src/di
 - The journey ends just when she's in the forest, has no energy or has used her 14 days.
 
 **Inspecting**
-- The line about a living plant gives the verdict, the energy and the hours that the rules of digestion lead to, or says that her stones leave no room for it. A withered plant gets no such line. The words for each verdict, and putting that line on the screen for the spot under the cursor, are only tested.
+- The line about the meal from a living plant gives the verdict, the energy and the hours that the rules of digestion lead to, or says that her stones leave no room for it. A withered plant gets no such line. The words for each verdict, and putting that line on the screen for the spot under the cursor, are only tested.
 - The energy comes true. She may walk and rest before she eats the plant, and walk, rest and eat afterward. If she neither gulps nor coughs, the meal that leaves in its turn is the one that was forecast (src/proofs/inspecting.stet). Nothing is promised if the plant withers or the journey ends first, and energy that would take her over 600 is wasted.
-- The hours are those that the food ahead still needs, plus the plant's own. They leave out the walk, so the meal can come much later if she has to go to the plant. That they come true when she has to wait for room is only tested.
+- That line's hours are those that the food ahead still needs, plus the plant's own. They leave out the walk, so the meal can come much later if she has to go to the plant. That they come true when she has to wait for room is only tested.
 - The forecast for the meals in her gut gives each its real grinding and hour, if she keeps the same stones. Showing each beside the right meal is only tested.
 
 **Trips**
@@ -79,11 +79,11 @@ The claims compare the code with rules that are written apart from it, in src/di
 
 ## What's only tested
 - On the screen, the gut's rows, the plants' colors and what inspecting says are set beside what her gut then really does, for generated stones and meals.
-- Inspecting a plant tells of the same walk as the plan, and `e` then takes it, for generated journeys. At 80 by 24 it's uncut, and her gut and a refusal still show.
+- Inspecting a plant tells of the same walk as the plan, and `e` then takes it or is refused, for generated journeys. At 80 by 24 it's uncut, and her gut and a refusal still show.
 - The maps show each tile, the drought, the bars and her where they are, on 10 floodplains. The bars' names stay whole beside a near stream, and every mark shows with 16 colors.
-- With a cell for each tile, the whole map shows and marks just the living plants, on generated floodplains. At any size, mud shows them as meadow does.
+- With a cell for each tile, the whole map shows and marks just the living plants, on generated floodplains. At generated sizes, mud shows them as meadow does.
 - The way agrees with a separate, plain search, step for step. A trip leaves the rest as the walking keys would too, such as the order in her gut and the way that she faces.
-- Choosing, keeping and dropping a goal, and that a refused `e` leaves the kept one alone. For generated keys, a kept goal goes only if it's canceled, replaced or stopped on, or the news says that she passed it. The plan's words at 80 by 24, and the news of a trip. Both maps mark just the way and the goal, and the marks hide no plant, stone or name.
+- Choosing, keeping and dropping a goal, and that a refused `e` leaves the kept one alone. For generated keys, a kept goal goes only if it's canceled, replaced or stopped on, or the news says that she passed it. The plan's words at 80 by 24, and the news of a trip, with a goal that it passed. Both maps mark just the way and the goal, and the marks hide no plant, stone or name.
 - The keys let her choose any stone of a pile that fits.
 - The whole game agrees with a separate, plain model, on all kinds of ground, through the drought and to each ending. That also covers the place that a stone keeps among the food as the gut churns.
 - Simple automatic players can win each of the first 200 floodplains. Of 40, they win none without stones, and more if they detour for good ones. A search that was run once, and isn't kept, found a win on all of the 100,000 floodplains that a random start draws from. A win isn't promised for every one.
