@@ -1,5 +1,5 @@
 // The rules of a journey, for the game's claims. None of this is built. The numbers are those in
-// NOTES.md, and are written out so that a slip in one of the game's constants shows.
+// README.md and NOTES.md, and are written out so that a slip in one of the game's constants shows.
 part of game
 
 // Everything that passing time changes. `meals` are those that have left her gut.
