@@ -1,9 +1,12 @@
 // Planning, going, keeping a goal and going to eat, by the keys and on a screen of 80 by 24.
 import ./floodplain { Tile, start }
-import ./game { midway }
 import ./gut { Gut }
+import ./plants { Plant }
 import ./screens { frame_after }
-import ./trips { Mouthful, crowded_gut, in_a_fix, near, nearly_full, nearly_there }
+import ./setups {
+  Morsel, crowded_gut, granite, gut_of, in_a_fix, key_for, midway, near, nearly_full, nearly_there,
+  quartz_bar, to_a_first_meal, to_the_quartz,
+}
 
 // Types the keys, and expects each text on the screen, with nothing cut short.
 fn sees(edit state: App, keys: Str, texts: [Str]) {
@@ -19,8 +22,6 @@ fn after(keys: Str, seed: Seed = 42) -> App {
 }
 
 fn rests(count: Int) -> Text { " ".repeat(count) }
-
-const quartz_bar = Spot { x: 32, y: 34 }
 
 test "t plans a trip to the first bar, from roaming or the whole map" {
   var state = after(each("", "m"))
@@ -78,7 +79,7 @@ test "anywhere in the forest is the nearest forest" {
 }
 
 test "the plan allows for her stones and her meals" {
-  var state = after("dssdddddwdgssgdgde")
+  var state = after(to_a_first_meal)
   expect state.journey.energy == 277 and state.journey.stomach.stones().size == 3
   sees(edit state, "t", [
     "32 hours",
@@ -101,7 +102,7 @@ test "the plan gives a plant's energy, unless it will have withered" {
 
 test "the plan says if her stones leave no room for a plant" {
   var land = Floodplain.new()
-  land.tile(start).stones = List.filled(5, Stone { rock: :granite, edge: 1000 })
+  land.tile(start).stones = List.filled(5, granite)
   land.tile(Spot { x: 3, y: 20 }).plant = :cycad
   var state = App.on(land, 1)
   sees(edit state, "{"g".repeat(9)}it", ["Her stones leave no room for the cycad."])
@@ -146,7 +147,7 @@ test "Enter takes her to the bar, just as the walking keys would" {
     "rough quartz, at her feet",
     "She walks for 48 hours, and her meals yield 0 energy",
   ])
-  expect is_alike(state, after("dssdddddddddddddddddsddssdddsssddddddsssssds"))
+  expect is_alike(state, after(to_the_quartz))
 }
 
 test "she's left facing the way that she last went" {
@@ -157,7 +158,7 @@ test "she's left facing the way that she last went" {
 }
 
 test "the news gives the hours and the meals' yield" {
-  var state = after("dssdddddwdgssgdgdet")
+  var state = after("{to_a_first_meal}t")
   sees(edit state, "\r", [
     "280 hours left",
     "She walks for 32 hours, and her meals yield 45 energy",
@@ -179,9 +180,7 @@ test "so does the ending's share of the energy" {
 }
 
 test "the news adds up several meals, and tells of a stone that wore smooth" {
-  var stomach = Gut.new()
-  expect stomach.swallow_stone(Stone { rock: :mudstone, edge: 1 })
-  expect stomach.swallow_plant(:horsetail) and stomach.swallow_plant(:moss)
+  stomach = gut_of([Stone { rock: :mudstone, edge: 1 }], [:horsetail, :moss])
   var state = App { seed: 1, journey: midway(Floodplain.new(), start, 400, 300, stomach) }
 
   // The horsetail gets 7 of the 24 grinding that it needs, which yields 13. The moss yields 15.
@@ -245,24 +244,14 @@ test "a kept goal is followed a step at a time, and its way is worked out afresh
 }
 
 test "the steps to a kept goal are just those by hand, news and all" {
-  setting_out = "dssdddddwdgssgdgde"
-  var state = after("{setting_out}t{esc}"), by_hand = after(setting_out)
+  var state = after("{to_a_first_meal}t{esc}"), by_hand = after(to_a_first_meal)
   while state.kept is some(way) {
-    sees(
-      edit by_hand,
-      match way.steps[0] {
-        :north => "w"
-        :south => "s"
-        :west => "a"
-        :east => "d"
-      },
-      [],
-    )
+    sees(edit by_hand, key_for(way.steps[0]), [])
     sees(edit state, ".", [])
     expect App { ..state, kept: none } == by_hand
   }
 
-  expect state.journey == after("{setting_out}t\r").journey
+  expect state.journey == after("{to_a_first_meal}t\r").journey
 }
 
 test "she turns to face a kept goal" {
@@ -403,7 +392,7 @@ test "e takes her to the plant and she eats it, from inspecting or planning on e
 }
 
 test "she eats only the chosen plant, and the news counts the meal that left" {
-  var state = after("dssdddddwdgssgdgde")
+  var state = after(to_a_first_meal)
   sees(edit state, "iii", ["moss, 3 west, 1 south", "15 of its 15 energy"])
   sees(edit state, "e", [
     " 271 ",
@@ -425,9 +414,7 @@ test "a plant at her feet needs no walk" {
 }
 
 test "the news counts a meal and a smooth stone from the hour of eating" {
-  var stomach = Gut.new()
-  expect stomach.swallow_stone(Stone { rock: :mudstone, edge: 100 })
-  expect stomach.swallow_plant(:horsetail)
+  stomach = gut_of([Stone { rock: :mudstone, edge: 100 }], [:horsetail])
   var state = App { seed: 1, journey: near(:moss, 2, 400, 300, stomach) }
 
   // The stone loses 48 an hour, and the horsetail gets 9 of the 24 grinding that it needs.
@@ -435,9 +422,7 @@ test "the news counts a meal and a smooth stone from the hour of eating" {
 }
 
 test "the longest news of a trip to eat is uncut" {
-  var stomach = Gut.new()
-  expect stomach.swallow_plant(:cycad) and stomach.swallow_plant(:cycad)
-  for _ in 0..6 { expect stomach.swallow_plant(:moss) }
+  stomach = gut_of([], List.filled(2, Plant.cycad) + List.filled(6, Plant.moss))
   var state = App { seed: 1, journey: near(:tree_fern, 100, 600, 300, stomach) }
   sees(edit state, "i{"d".repeat(100)}e", [
     "She eats the tree fern: 101 hours in all, and 122 energy from earlier meals.",
@@ -574,10 +559,8 @@ test "the news says if a trip to eat passes over her goal, but not if it ends th
 }
 
 test "the news has room for the plant, the hours, the meals, a smooth stone and a passed goal" {
-  var stomach = Gut.new()
-  expect stomach.swallow_stone(Stone { rock: :mudstone, edge: 1 })
-  expect stomach.swallow_plant(:cycad) and stomach.swallow_plant(:cycad)
-  for _ in 0..5 { expect stomach.swallow_plant(:moss) }
+  foods = List.filled(2, Plant.cycad) + List.filled(5, Plant.moss)
+  stomach = gut_of([Stone { rock: :mudstone, edge: 1 }], foods)
   var state = App { seed: 1, journey: near(:tree_fern, 100, 600, 300, stomach) }
   sees(edit state, "idt{esc}i{"d".repeat(100)}e", [
     "She eats the tree fern: 101 hours in all, and 108 energy from earlier meals.",
@@ -611,7 +594,7 @@ fn gut_on(screen: Str) -> List<List<Char>> {
 
 test "inspecting gives the plan's walk to any plant for free, and e takes that walk or says why not" (
   seed: u32,
-  swallowed: List<Mouthful>,
+  swallowed: List<Morsel>,
 ) {
   before = in_a_fix(seed, swallowed)
   spot = Spot { x: min(before.spot.x - 2 + Int(seed) % 7, 139), y: 3 + Int(seed) / 7 % 5 }

@@ -1,17 +1,9 @@
+import ./setups { granite, gut_of, sandstone }
 import ./stones { Stone }
-
-fn gut_with(pebbles: [Stone]) -> Gut {
-  var stomach = Gut.new()
-  for stone in pebbles { _ = stomach.swallow_stone(stone) }
-  stomach
-}
 
 fn verdict_on(stomach: Gut, plant: Plant) -> Verdict? {
   of_plant(stomach, plant).map(forecast => verdict(forecast.meal))
 }
-
-const sandstone = Stone { rock: :sandstone, edge: 1000 }
-const granite = Stone { rock: :granite, edge: 1000 }
 
 test "with no stones she can handle only moss" {
   expect Plant.all.filter(plant => verdict_on(Gut.new(), plant) == :fully) == [:moss]
@@ -19,7 +11,7 @@ test "with no stones she can handle only moss" {
 }
 
 test "a forecast allows for the wear from the food that's ahead" {
-  var stomach = gut_with([sandstone, sandstone, sandstone])
+  var stomach = gut_of([sandstone, sandstone, sandstone])
   expect verdict_on(stomach, :fern) == :fully
   for _ in 0..5 { expect stomach.swallow_plant(:horsetail) }
   expect verdict_on(stomach, :fern) == :poorly
@@ -27,7 +19,7 @@ test "a forecast allows for the wear from the food that's ahead" {
 }
 
 test "there's no forecast for a plant that her stones leave no room for" {
-  stomach = gut_with([granite; 5])
+  stomach = gut_of([granite; 5])
   expect verdict_on(stomach, :fern) == :fully and verdict_on(stomach, :cycad) is none
 }
 
@@ -38,7 +30,7 @@ test "a forecast comes true, whatever she eats afterward" (
   plant: Plant,
   later: List<Plant>,
 ) {
-  var stomach = gut_with(pebbles.first_items(5))
+  var stomach = gut_of(pebbles.first_items(5))
   for each_plant in earlier { _ = stomach.swallow_plant(each_plant) }
   for _ in 0..churns % 16 { _ = stomach.churn() }
 

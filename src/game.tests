@@ -1,18 +1,23 @@
 import ./floodplain { Tile }
+import ./setups { granite, quartz }
+
+// Only this file may fill in a Game's fields, so `midway` in setups.tests has it do that.
+pub fn from_fields(
+  plain: Floodplain,
+  spot: Spot,
+  stomach: Gut,
+  energy: Int,
+  hour: Int,
+  history: List<Event>,
+) -> Game {
+  Game { plain, spot, stomach, energy, hour, history }
+}
 
 // A game on bare meadow, with these tiles under her and then to her east.
 fn game_on(tiles: [Tile]) -> Game {
   var plain = Floodplain.new()
   for offset, tile in tiles { plain.tile(Spot { ..start, x: start.x + offset }) = tile }
   Game.new(plain)
-}
-
-// Puts her in the middle of a journey, for the tests of other modules.
-pub fn midway(plain: Floodplain, spot: Spot, energy: Int, hours_left: Int, stomach: Gut) -> Game {
-  require 0 <= energy <= max_energy and 0 <= hours_left <= deadline
-
-  history = stomach.foods().map(food => Event.ate(food.plant))
-  Game { plain, spot, stomach, energy, hour: deadline - hours_left, history }
 }
 
 const meadow = Tile { ground: :meadow }
@@ -66,9 +71,6 @@ test "the drought withers plants from the west, and reaches the forest at the de
   expect Game { ..game, hour: deadline - 1 }.dry_columns() == forest_edge - 1
   expect Game { ..game, hour: deadline }.dry_columns() == forest_edge
 }
-
-const quartz = Stone { rock: :quartz, edge: 1000 }
-const granite = Stone { rock: :granite, edge: 1000 }
 
 test "a fern that's eaten with good stones feeds her six hours later" {
   var game = game_on([Tile { ground: :gravel, plant: :fern, stones: [granite] }])

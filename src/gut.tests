@@ -1,12 +1,4 @@
-const quartz = Stone { rock: :quartz, edge: 1000 }
-const granite = Stone { rock: :granite, edge: 1000 }
-
-fn gut_of(pebbles: [Stone], foods: [Plant]) -> Gut {
-  var gut = Gut.new()
-  for stone in pebbles { expect gut.swallow_stone(stone) }
-  for plant in foods { expect gut.swallow_plant(plant) }
-  gut
-}
+import ./setups { granite, gut_of, quartz }
 
 test "stones and food share the room, down to the last unit" {
   var gut = gut_of([granite, quartz], [:cycad, :cycad, :fern])

@@ -5,6 +5,7 @@ import ./floodplain { Floodplain, Ground, Spot, Stream, spot_at }
 import ./looks
 import ./marks
 import ./screens { frame_after }
+import ./setups { to_the_quartz }
 import ./stones { Rock }
 
 // The screen by rows, with a Run for each character.
@@ -132,9 +133,6 @@ test "the strip at the top has each stream's rock, where its bar or its middle i
     expect strip[stream.bar?.x else stream.course[20]].text == looks.rock_symbol(stream.rock).trim()
   }
 }
-
-// From the start of floodplain 42 to its quartz bar.
-const to_the_quartz = "dssdddddddddddddddddsddssdddsssddddddsssssds"
 
 // The spots after the start that the keys lead through, each with the mark that it has when bare.
 fn marks_for(keys: Str) -> Map<Spot, Text> {

@@ -7,7 +7,7 @@ import ./gut { Gut }
 import ./looks
 import ./plants { Plant }
 import ./screens { frame_after }
-import ./stones { Rock, Stone }
+import ./setups { Morsel, granite, quartz, sandstone }
 
 // The color of the first place where the screen shows this text.
 fn color_of(frame: Frame, text: Str) -> Color? {
@@ -44,12 +44,9 @@ fn Outcome.judgment(self) -> (Str, Color) {
   ("Far too tough for her", looks.red)
 }
 
-// At each stop she gulps a stone or eats a plant, if it fits.
-type Stop = stone(Stone) | plant(Plant)
-
-// She has been through the stops, and one of each plant grows in a row to her north, the first of
-// them right above her.
-fn after_stops(stops: [Stop]) -> App {
+// At each stop she has gulped a stone or eaten a plant, if it fit. One of each plant grows in a row
+// to her north, the first of them right above her.
+fn after_stops(stops: [Morsel]) -> App {
   var land = Floodplain.new(), keys = ""
   for at, stop in stops {
     edit tile = land.tile(Spot { ..start, x: start.x + at })
@@ -125,15 +122,13 @@ fn check_promises(state: App) {
   check_inspecting(state)
 }
 
-test "the gut's rows, the map's colors and inspecting all come true" (stops: List<Stop>) {
+test "the gut's rows, the map's colors and inspecting all come true" (stops: List<Morsel>) {
   check_promises(after_stops(stops.first_items(12)))
 }
 
-fn fresh(rock: Rock) -> Stop { :stone(Stone { rock, edge: 1000 }) }
-
 test "they come true of a gut with several meals, whose stones suit some plants and not others" {
   state =
-    after_stops([fresh(:quartz), :plant(:cycad), fresh(:sandstone), :plant(:fern), :plant(:moss)])
+    after_stops([:stone(quartz), :plant(:cycad), :stone(sandstone), :plant(:fern), :plant(:moss)])
   stomach = state.journey.stomach
   expect stomach.foods().size == 3
   meals = Plant.all.filter_map(plant => outcome_of(stomach, plant))
@@ -145,7 +140,7 @@ test "they come true of a gut with several meals, whose stones suit some plants 
 }
 
 test "nothing is promised of a plant that her stones leave no room for" {
-  state = after_stops([fresh(:granite); 5])
+  state = after_stops([:stone(granite); 5])
   expect outcome_of(state.journey.stomach, :cycad) is none
   check_promises(state)
 }

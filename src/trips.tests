@@ -1,27 +1,8 @@
-import random
-import ./floodplain { Floodplain, Ground, start }
-import ./game { midway }
+import ./floodplain { Floodplain, start }
 import ./gut { Gut }
-import ./stones { Stone }
+import ./setups { Morsel, crowded_gut, in_a_fix, midway, near, nearly_full, nearly_there }
 
 fn plan_for(journey: Game, goal: Spot) -> Plan { plan(journey, goal) else panic("there's a way") }
-
-// She has 590 energy and two quartzes, and a fern leaves her gut in the next hour.
-pub fn nearly_full() -> Game {
-  var stomach = Gut.new()
-  for _ in 0..2 {
-    expect stomach.swallow_stone(Stone { rock: :quartz, edge: 1000 })
-  }
-
-  expect stomach.swallow_plant(:fern)
-  for _ in 0..5 { expect stomach.churn() is none }
-  midway(Floodplain.new(), start, 590, 300, stomach)
-}
-
-// Her third step east would be into the forest.
-pub fn nearly_there(energy: Int, hours_left: Int) -> Game {
-  midway(Floodplain.new(), Spot { x: 133, y: 20 }, energy, hours_left, Gut.new())
-}
 
 test "her limit of 600 applies in the hour that a meal leaves" {
   var journey = nearly_full()
@@ -60,30 +41,7 @@ test "a plant withers by the hours of the whole walk, even if she wouldn't last 
   expect plan_for(journey, Spot { x: 2, y: 30 }).plant == (Plant.fern, prospect)
 }
 
-pub type Mouthful = stone(Stone) | plant(Plant)
-
-// She's within 12 steps of the forest on broken ground, late enough for the drought to matter.
-pub fn in_a_fix(seed: Int, swallowed: [Mouthful]) -> Game {
-  var rng = random.new(seed), land = Floodplain.new(), stomach = Gut.new()
-  for spot in floodplain.all_spots() {
-    if spot.x >= 136 { continue }
-    is_near = spot.x >= 120 and spot.y < 10
-    land.tile(spot).ground = if is_near { Ground.all[rng.below(6)] } else { :thicket }
-    land.tile(spot).plant = Plant.all.get(rng.below(8))
-  }
-
-  for mouthful in swallowed {
-    _ = match mouthful {
-      :stone(stone) => stomach.swallow_stone(stone)
-      :plant(plant) => stomach.swallow_plant(plant)
-    }
-  }
-
-  energy = if rng.chance(0.5) { rng.between(1, 100) } else { rng.between(500, 600) }
-  midway(land, Spot { x: 124 + rng.below(12), y: 5 }, energy, rng.between(1, 50), stomach)
-}
-
-test "a plan comes true, and a trip is just its steps" (seed: u32, swallowed: List<Mouthful>) {
+test "a plan comes true, and a trip is just its steps" (seed: u32, swallowed: List<Morsel>) {
   before = in_a_fix(seed, swallowed)
   trip = plan(before, Spot { x: 122 + Int(seed) % 16, y: Int(seed) / 16 % 10 }) else return
   var by_hand = copy before, sent = copy before
@@ -120,26 +78,6 @@ fn prospect_of(take stomach: Gut, plant: Plant) -> Prospect {
       return :yields(meal.energy())
     }
   }
-}
-
-// She's at the start on bare meadow, and the plant grows that many steps to her east.
-pub fn near(plant: Plant, steps: Int, energy: Int, hours_left: Int, stomach: Gut) -> Game {
-  require 0 <= steps <= 100 and 0 <= energy <= 600 and 0 <= hours_left <= deadline
-
-  var land = Floodplain.new()
-  land.tile(Spot { ..start, x: start.x + steps }).plant = plant
-  midway(land, start, energy, hours_left, stomach)
-}
-
-// Nine quartzes, and a horsetail that will leave in 2 hours and yield 45.
-pub fn crowded_gut() -> Gut {
-  var stomach = Gut.new()
-  for _ in 0..9 {
-    expect stomach.swallow_stone(Stone { rock: :quartz, edge: 1000 })
-  }
-
-  expect stomach.swallow_plant(:horsetail) and stomach.churn() is none
-  stomach
 }
 
 fn east(count: Int) -> List<Direction> { List.filled(count, Direction.east) }
@@ -210,7 +148,7 @@ fn check_going_to_eat(before: Game, way: Way) -> Hindrance? {
   none
 }
 
-test "going to eat is just walking and eating by hand" (seed: u32, swallowed: List<Mouthful>) {
+test "going to eat is just walking and eating by hand" (seed: u32, swallowed: List<Morsel>) {
   before = in_a_fix(seed, swallowed)
   goal = Spot { x: before.spot.x - 3 + Int(seed) % 7, y: 3 + Int(seed) / 7 % 5 }
   if ways.find(before.plain, before.spot, goal) is some(way) { _ = check_going_to_eat(before, way) }
@@ -219,7 +157,7 @@ test "going to eat is just walking and eating by hand" (seed: u32, swallowed: Li
 test "it's so for each reason that she's refused, and when she isn't" {
   var outcomes = List<Hindrance?>()
   for seed in 0..150 {
-    before = in_a_fix(seed, List.filled(seed % 7, Mouthful.plant(:ginkgo)))
+    before = in_a_fix(seed, List.filled(seed % 7, Morsel.plant(:ginkgo)))
     goal = Spot { x: before.spot.x - 2 + seed % 5, y: 4 + seed % 3 }
     way = ways.find(before.plain, before.spot, goal) else continue
     outcomes.push(check_going_to_eat(before, way))

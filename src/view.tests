@@ -2,6 +2,7 @@
 import extra/tui { Key }
 import ./floodplain { Floodplain, Spot, Stream, Tile, start }
 import ./landscape
+import ./setups { granite, quartz, sandstone }
 import ./stones { Rock, Stone }
 
 const right = "\x1b[C"
@@ -15,7 +16,7 @@ fn screen_of(edit state: App, keys: Str, size: (Int, Int) = (80, 24)) -> Text {
 // She stands on a fern and two stones, with a cycad and then a pool to her east.
 fn picnic() -> App {
   var land = Floodplain.new()
-  pile: List<Stone> = [Stone { rock: :granite, edge: 1000 }, Stone { rock: :mudstone, edge: 300 }]
+  pile: List<Stone> = [granite, Stone { rock: :mudstone, edge: 300 }]
   land.tile(start) = Tile { ground: :gravel, plant: :fern, stones: pile }
   land.tile(Spot { ..start, x: start.x + 1 }).plant = :cycad
   land.tile(Spot { ..start, x: start.x + 2 }).ground = :pool
@@ -90,16 +91,12 @@ fn at_a_pile(swallowed: [Stone], pile: [Stone]) -> App {
   state
 }
 
-const granite = Stone { rock: :granite, edge: 1000 }
-const quartz = Stone { rock: :quartz, edge: 1000 }
-
 test "the poorest stone is the one that grinds the least for its weight" {
   var state = at_a_pile([quartz, Stone { rock: :granite, edge: 500 }, quartz], [])
   expect screen_of(edit state, "cc").contains("She coughs up the worn granite.")
 }
 
 test "a stone that she coughs up can be swallowed again, from under one that doesn't fit" {
-  sandstone = Stone { rock: :sandstone, edge: 1000 }
   var state = at_a_pile(List.filled(5, granite) + [quartz, sandstone], [granite])
   expect screen_of(edit state, "cc").contains("She coughs up the rough sandstone.")
   expect screen_of(edit state, "gjg").contains("She gulps down the rough sandstone.")
@@ -278,7 +275,7 @@ test "she's pointed to the next gravel bar, until she has left it well behind" {
 fn at_a_feast() -> App {
   var land = Floodplain.new()
   for x in start.x..forest_edge { land.tile(Spot { ..start, x }).plant = :cycad }
-  land.tile(start).stones = List.filled(2, Stone { rock: :granite, edge: 1000 })
+  land.tile(start).stones = List.filled(2, granite)
   var state = App.on(land, 1)
   _ = screen_of(edit state, "ggg")
   state

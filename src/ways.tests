@@ -1,17 +1,9 @@
 import random
 import ./floodplain { Ground, start }
 import ./landscape
+import ./setups { key_for, quartz_bar, to_the_quartz }
 
-fn keys_of(way: Way?) -> Text? {
-  (try way).steps
-    .map(step => match step {
-      :north => "w"
-      :south => "s"
-      :west => "a"
-      :east => "d"
-    })
-    .join("")
-}
+fn keys_of(way: Way?) -> Text? { (try way).steps.map(key_for).join("") }
 
 fn land_with(grounds: [(Int, Int, Ground)]) -> Floodplain {
   var land = Floodplain.new()
@@ -20,8 +12,8 @@ fn land_with(grounds: [(Int, Int, Ground)]) -> Floodplain {
 }
 
 test "the way to the first bar of floodplain 42" {
-  way = find(landscape.generate(42), start, Spot { x: 32, y: 34 })
-  expect keys_of(way) == "dssdddddddddddddddddsddssdddsssddddddsssssds" and way?.hours == 48
+  way = find(landscape.generate(42), start, quartz_bar)
+  expect keys_of(way) == to_the_quartz and way?.hours == 48
 }
 
 test "of equally quick steps she prefers east, then north, south and west" {
