@@ -2,26 +2,17 @@
 import ./floodplain { Tile, start }
 import ./gut { Gut }
 import ./plants { Plant }
-import ./screens { frame_after }
+import ./screens { after, esc, frame_after, is_alike, look_at, playing, rests, sees }
 import ./setups {
   Morsel, crowded_gut, granite, gut_of, in_a_fix, key_for, midway, near, nearly_full, nearly_there,
   quartz_bar, to_a_first_meal, to_the_quartz,
 }
 
-// Types the keys, and expects each text on the screen, with nothing cut short.
-fn sees(edit state: App, keys: Str, texts: [Str]) {
-  screen = frame_after(edit state, keys).text()
-  expect not screen.contains("…")
-  for text in texts { expect screen.contains(text) }
-}
-
-fn after(keys: Str, seed: Seed = 42) -> App {
-  var state = App.new(seed)
-  _ = frame_after(edit state, keys)
-  state
-}
-
-fn rests(count: Int) -> Text { " ".repeat(count) }
+// Only this file may fill in an App's fields, so the other tests have it do that.
+pub fn from_fields(seed: Seed, journey: Game) -> App { App { seed, journey } }
+pub fn without_news(state: App) -> App { App { ..state, news: [] } }
+pub fn without_goal(state: App) -> App { App { ..state, kept: none } }
+pub fn in_mode(state: App, mode: Mode) -> App { App { ..state, mode } }
 
 test "t plans a trip to the first bar, from roaming or the whole map" {
   var state = after(each("", "m"))
@@ -58,7 +49,7 @@ test "the goal starts on the bar that inspecting the ground names, or else on th
   land = landscape.generate(42)
   bars = land.streams.filter_map(stream => stream.bar)
   (x, goal) = each((38, bars[0]), (39, bars[1]))
-  var state = App { seed: 1, journey: midway(land, Spot { x, y: 34 }, 400, 200, Gut.new()) }
+  var state = playing(midway(land, Spot { x, y: 34 }, 400, 200, Gut.new()))
   sees(edit state, "t", [])
   expect state.cursor() == goal
 
@@ -116,7 +107,7 @@ test "the plan says if she'd starve in the hour that she arrives, or there's no 
 }
 
 test "the plan says when she'd run out of time, and by how much she'd be short" {
-  var state = App { seed: 1, journey: nearly_there(100, 2) }
+  var state = playing(nearly_there(100, 2))
   sees(edit state, "t", ["she'd run out of time after 2 hours.", "she'd be 1 hour short"])
 }
 
@@ -136,9 +127,6 @@ test "planning is free" {
   at = each(0..keys.size)
   expect after("t{keys[at..at + 1]}").journey == App.new(42).journey
 }
-
-// All but the news, which tells of a trip in its own way.
-fn is_alike(one: App, other: App) -> Bool { App { ..one, news: [] } == App { ..other, news: [] } }
 
 test "Enter takes her to the bar, just as the walking keys would" {
   var state = after("t")
@@ -167,21 +155,21 @@ test "the news gives the hours and the meals' yield" {
 }
 
 test "the yield includes what she was too full for" {
-  var state = App { seed: 1, journey: nearly_full() }
+  var state = playing(nearly_full())
   sees(edit state, "idddt", ["The walk takes 3 hours, and she'd arrive with 586 energy."])
   sees(edit state, "\r", ["her meals yield 120 energy"])
   expect state.journey.energy == 586
 }
 
 test "so does the ending's share of the energy" {
-  var state = App { seed: 1, journey: nearly_full() }
+  var state = playing(nearly_full())
   sees(edit state, " ", ["+120 energy. She's too full for 107 of it."])
   sees(edit state, rests(200), ["Too hungry", "From 1 meal, she got 100% of the energy."])
 }
 
 test "the news adds up several meals, and tells of a stone that wore smooth" {
   stomach = gut_of([Stone { rock: :mudstone, edge: 1 }], [:horsetail, :moss])
-  var state = App { seed: 1, journey: midway(Floodplain.new(), start, 400, 300, stomach) }
+  var state = playing(midway(Floodplain.new(), start, 400, 300, stomach))
 
   // The horsetail gets 7 of the 24 grinding that it needs, which yields 13. The moss yields 15.
   sees(edit state, "iddddddt\r", ["her meals yield 28 energy", "A stone has worn smooth."])
@@ -227,11 +215,10 @@ test "a trip into the forest wins with her last hour and energy, and not with le
     (10, 3, "She won't go: she'd starve after 2 hours."),
     (100, 2, "She won't go: she'd run out of time after 2 hours."),
   )
-  var state = App { seed: 1, journey: nearly_there(energy, hours_left) }
+  var state = playing(nearly_there(energy, hours_left))
   sees(edit state, "t\r", [outcome])
 }
 
-const esc = "\x1b"
 const no_goal = "She has no goal."
 
 test "a kept goal is followed a step at a time, and its way is worked out afresh" {
@@ -248,7 +235,7 @@ test "the steps to a kept goal are just those by hand, news and all" {
   while state.kept is some(way) {
     sees(edit by_hand, key_for(way.steps[0]), [])
     sees(edit state, ".", [])
-    expect App { ..state, kept: none } == by_hand
+    expect without_goal(state) == by_hand
   }
 
   expect state.journey == after("{to_a_first_meal}t\r").journey
@@ -316,7 +303,7 @@ test "a step to a kept goal is refused if it would lose, but a walking key takes
     (10, 3, "she'd starve after 1 hour.", "Too hungry"),
     (100, 2, "she'd run out of time after 1 hour.", "Too late"),
   )
-  var state = App { seed: 1, journey: nearly_there(energy, hours_left) }
+  var state = playing(nearly_there(energy, hours_left))
   sees(edit state, "t{esc}.", ["2 steps to go"])
   before = copy state
   sees(edit state, ".", [reason])
@@ -325,7 +312,7 @@ test "a step to a kept goal is refused if it would lose, but a walking key takes
 }
 
 test "the last step to a kept forest wins with her last hour and energy" {
-  var state = App { seed: 1, journey: nearly_there(15, 3) }
+  var state = playing(nearly_there(15, 3))
   sees(edit state, "t{esc}...", ["She made it"])
   expect state.kept is none
 }
@@ -336,7 +323,7 @@ test "only a key for her own action can lose, and a kept way is the way now" (
 ) {
   set_time_limit(120s)
   journey = midway(landscape.generate(42), start, 1 + Int(energy) % 100, 236, Gut.new())
-  var state = App { seed: 42, journey }
+  var state = playing(journey, 42)
   keys = "wasdeeiitttm....\r\rx{esc}{esc}"
   for choice in choices.first_items(30) {
     key = keys[Int(choice) % keys.size..][..1]
@@ -407,7 +394,7 @@ test "she eats only the chosen plant, and the news counts the meal that left" {
 }
 
 test "a plant at her feet needs no walk" {
-  var state = App { seed: 1, journey: near(:fern, 0, 400, 300, Gut.new()) }, by_hand = copy state
+  var state = playing(near(:fern, 0, 400, 300, Gut.new())), by_hand = copy state
   sees(edit state, each("ie", "ite"), ["She eats the fern: 1 hour in all, and 0 energy"])
   sees(edit by_hand, "e", ["She eats the fern."])
   expect is_alike(state, by_hand)
@@ -415,7 +402,7 @@ test "a plant at her feet needs no walk" {
 
 test "the news counts a meal and a smooth stone from the hour of eating" {
   stomach = gut_of([Stone { rock: :mudstone, edge: 100 }], [:horsetail])
-  var state = App { seed: 1, journey: near(:moss, 2, 400, 300, stomach) }
+  var state = playing(near(:moss, 2, 400, 300, stomach))
 
   // The stone loses 48 an hour, and the horsetail gets 9 of the 24 grinding that it needs.
   sees(edit state, "ie", ["3 hours in all, and 16 energy", "A stone has worn smooth."])
@@ -423,7 +410,7 @@ test "the news counts a meal and a smooth stone from the hour of eating" {
 
 test "the longest news of a trip to eat is uncut" {
   stomach = gut_of([], List.filled(2, Plant.cycad) + List.filled(6, Plant.moss))
-  var state = App { seed: 1, journey: near(:tree_fern, 100, 600, 300, stomach) }
+  var state = playing(near(:tree_fern, 100, 600, 300, stomach))
   sees(edit state, "i{"d".repeat(100)}e", [
     "She eats the tree fern: 101 hours in all, and 122 energy from earlier meals.",
   ])
@@ -433,7 +420,7 @@ test "the longest news of a trip to eat is uncut" {
 fn is_refused(take state: App, reason: Str) {
   before = copy state
   sees(edit state, "e", [reason])
-  expect App { ..state, mode: before.mode } == before and state.cursor() == before.cursor()
+  expect in_mode(state, before.mode) == before and state.cursor() == before.cursor()
   expect (state.mode is :planning(_)) == (before.mode is :planning(_))
   expect state.shows_whole_map() == before.shows_whole_map()
   expect not frame_after(edit state, "d").text().contains(reason)
@@ -466,34 +453,34 @@ test "e is refused where Enter would be, or if nothing grows there, and a kept g
 }
 
 test "nothing grows where the drought has been, and e doesn't take her into the forest" {
-  var withered = App { seed: 1, journey: near(:fern, 1, 400, 200, Gut.new()) }
+  var withered = playing(near(:fern, 1, 400, 200, Gut.new()))
   sees(edit withered, "id", ["The drought has withered every plant here."])
   is_refused(withered, "no plant is growing there.")
 
-  var at_the_edge = App { seed: 1, journey: nearly_there(100, 50) }
+  var at_the_edge = playing(nearly_there(100, 50))
   sees(edit at_the_edge, each("t", "iddd"), ["evergreen forest, 3 east"])
   is_refused(at_the_edge, "no plant is growing there.")
 }
 
 test "she doesn't wait for room, but a meal that leaves during the walk makes some" {
   keys = each("i", "it")
-  var one_away = App { seed: 1, journey: near(:cycad, 1, 300, 300, crowded_gut()) }
+  var one_away = playing(near(:cycad, 1, 300, 300, crowded_gut()))
   sees(edit one_away, keys, ["horsetail +45 in 2h"])
   is_refused(one_away, "She won't go: she'd have no room in her gut for the cycad.")
 
-  var two_away = App { seed: 1, journey: near(:cycad, 2, 300, 300, crowded_gut()) }
+  var two_away = playing(near(:cycad, 2, 300, 300, crowded_gut()))
   sees(edit two_away, "{keys}e", ["She eats the cycad", " 314 ", "Gut 12/12"])
 }
 
 test "e is refused if she'd starve on the walk, or in the hour of eating" {
   (energy, hours) = each((10, 2), (15, 3), (18, 4))
-  var state = App { seed: 1, journey: near(:fern, 3, energy, 300, Gut.new()) }
+  var state = playing(near(:fern, 3, energy, 300, Gut.new()))
   sees(edit state, each("i", "it"), ["fern, 3 east"])
   is_refused(state, "She won't go: she'd starve after {hours} hours.")
 }
 
 test "while she roams, e still takes even a fatal hour" {
-  var state = App { seed: 1, journey: near(:fern, 0, 3, 300, Gut.new()) }
+  var state = playing(near(:fern, 0, 3, 300, Gut.new()))
   sees(edit state, "ie", ["She won't go: she'd starve after 1 hour."])
   sees(edit state, "xe", ["Too hungry"])
 }
@@ -510,7 +497,7 @@ test "a kept goal outlasts a trip to eat, so that she can forage and go on" {
 
 test "a trip to eat drops a kept goal just if she reaches it, as the same keys by hand would" {
   (to_goal, is_kept) = each(("a", false), ("", false), ("d", true), ("aw", true))
-  var state = App { seed: 1, journey: near(:fern, 2, 400, 300, Gut.new()) }
+  var state = playing(near(:fern, 2, 400, 300, Gut.new()))
   sees(edit state, "i{to_goal}t{esc}", [])
   expect state.kept is not none
 
@@ -561,24 +548,12 @@ test "the news says if a trip to eat passes over her goal, but not if it ends th
 test "the news has room for the plant, the hours, the meals, a smooth stone and a passed goal" {
   foods = List.filled(2, Plant.cycad) + List.filled(5, Plant.moss)
   stomach = gut_of([Stone { rock: :mudstone, edge: 1 }], foods)
-  var state = App { seed: 1, journey: near(:tree_fern, 100, 600, 300, stomach) }
+  var state = playing(near(:tree_fern, 100, 600, 300, stomach))
   sees(edit state, "idt{esc}i{"d".repeat(100)}e", [
     "She eats the tree fern: 101 hours in all, and 108 energy from earlier meals.",
     "A stone has worn smooth. It's only dead weight now.",
     passed_goal,
   ])
-}
-
-// Starts inspecting, and moves the cursor to the spot.
-fn look_at(edit state: App, spot: Spot) {
-  state.press(:char('i'))
-  while state.focus().x != spot.x {
-    state.press(if state.focus().x < spot.x { :right } else { :left })
-  }
-
-  while state.focus().y != spot.y {
-    state.press(if state.focus().y < spot.y { :down } else { :up })
-  }
 }
 
 // The screen's line about a walk, without the box around it.
@@ -598,7 +573,7 @@ test "inspecting gives the plan's walk to any plant for free, and e takes that w
 ) {
   before = in_a_fix(seed, swallowed)
   spot = Spot { x: min(before.spot.x - 2 + Int(seed) % 7, 139), y: 3 + Int(seed) / 7 % 5 }
-  var state = App { seed: 1, journey: before }
+  var state = playing(before)
   gut = gut_on(frame_after(edit state, "").text())
   look_at(edit state, spot)
   screen = frame_after(edit state, "").text()
@@ -636,7 +611,7 @@ test "a long line about a walk is uncut, beside a full gut" {
   expect stomach.swallow_plant(:fern)
   far = Spot { x: 135, y: 0 }
   land.tile(far).plant = :tree_fern
-  var full = App { seed: 1, journey: midway(land, start, 600, 20, stomach) }
+  var full = playing(midway(land, start, 600, 20, stomach))
   gut = gut_on(frame_after(edit full, "").text())
   look_at(edit full, far)
   sees(edit full, "e", [

@@ -3,7 +3,7 @@ import colors { ColorSupport }
 import extra/tui { Frame }
 import ./app { App }
 import ./floodplain { Floodplain, Spot, Tile, start }
-import ./screens { frame_after }
+import ./screens { frame_after, rests }
 import ./stones { Stone }
 
 // The marks on the screen that such a terminal draws in the color of their background.
@@ -20,7 +20,7 @@ fn invisible_marks(frame: Frame, palette: ColorSupport) -> List<Text> {
 
 test "with 16 colors, pools and thickets still show once the drought has reached them" {
   var state = App.new(1)
-  frame = frame_after(edit state, " ".repeat(100))
+  frame = frame_after(edit state, rests(100))
   expect frame.text().contains("≈≈") and frame.text().contains("##")
   expect not invisible_marks(frame, :ansi16)
     .any(marks => marks.contains("≈") or marks.contains("#"))
@@ -41,7 +41,7 @@ test "every ground, stone and plant shows on both maps, wet or dry, however few 
   }
 
   var state = App.on(land, 1)
-  frame = frame_after(edit state, " ".repeat(each(0, 110)) + each("", "m"))
+  frame = frame_after(edit state, rests(each(0, 110)) + each("", "m"))
   expect invisible_marks(frame, each(ColorSupport.ansi16, :ansi256, :true_color)) == []
 }
 
@@ -56,7 +56,7 @@ test "the way and the goal show on every ground, wet or dry, however few the col
   ground = each(Ground.all.filter(kind => kind.hours is not none))
   for spot in floodplain.all_spots() { land.tile(spot).ground = ground }
   var state = App.on(land, 1)
-  frame = frame_after(edit state, "{" ".repeat(each(0, 110))}idddddddt\x1b{each("", "m")}")
+  frame = frame_after(edit state, "{rests(each(0, 110))}idddddddt\x1b{each("", "m")}")
   expect frame.text().contains("X") and frame.text().count("→") > 1
   expect invisible_marks(frame, each(ColorSupport.ansi16, :ansi256, :true_color)) == []
 }

@@ -4,7 +4,7 @@ import ./app { App, Seed }
 import ./floodplain { Floodplain, Ground, Spot, Stream, spot_at }
 import ./looks
 import ./marks
-import ./screens { frame_after }
+import ./screens { frame_after, rests }
 import ./setups { to_the_quartz }
 import ./stones { Rock }
 
@@ -94,7 +94,7 @@ test "a small screen shows the bars in the same places, scaled down" {
 
 test "the strip at the top has the drought, her and the forest" {
   var state = App.on(Floodplain.new(), 1)
-  strip = cells_of(frame_after(edit state, "{"d".repeat(10)}{" ".repeat(60)}", roomy))[1]
+  strip = cells_of(frame_after(edit state, "{"d".repeat(10)}{rests(60)}", roomy))[1]
   expect text_of(strip) == "{"▒".repeat(3)}{"·".repeat(9)}@{"·".repeat(123)}{"▲".repeat(4)}"
 }
 

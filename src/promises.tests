@@ -6,7 +6,7 @@ import ./floodplain { Floodplain, Spot, start }
 import ./gut { Gut }
 import ./looks
 import ./plants { Plant }
-import ./screens { frame_after }
+import ./screens { frame_after, rests }
 import ./setups { Morsel, granite, quartz, sandstone }
 
 // The color of the first place where the screen shows this text.
@@ -149,7 +149,7 @@ test "a plant is shown and promised until the hour that it withers, and not afte
   var land = Floodplain.new()
   land.tile(Spot { ..start, y: start.y - 1 }).plant = :fern
   var state = App.on(land, 1)
-  expect frame_after(edit state, "{" ".repeat(69)}i").text().contains("15 of its 120 energy")
+  expect frame_after(edit state, "{rests(69)}i").text().contains("15 of its 120 energy")
   expect frame_after(edit state, "x").text().contains("ψψ")
   expect frame_after(edit state, "m").text().count("\"") == 2  // One is in the legend.
 

@@ -1,7 +1,8 @@
 // The stones, guts, journeys and keys that tests in several files start from. screens.tests has the
 // helpers that press keys and read the screen.
 import random
-import ./floodplain { Direction, Floodplain, Ground, Spot, start }
+import ./app { App }
+import ./floodplain { Direction, Floodplain, Ground, Spot, Tile, start }
 import ./game { Event, Game, deadline, max_energy }
 import ./gut { Gut }
 import ./plants { Plant }
@@ -78,6 +79,16 @@ pub fn in_a_fix(seed: Int, swallowed: [Morsel]) -> Game {
 
   energy = if rng.chance(0.5) { rng.between(1, 100) } else { rng.between(500, 600) }
   midway(land, Spot { x: 124 + rng.below(12), y: 5 }, energy, rng.between(1, 50), stomach)
+}
+
+// She stands on a fern and two stones, with a cycad and then a pool to her east.
+pub fn picnic() -> App {
+  var land = Floodplain.new()
+  pile: List<Stone> = [granite, Stone { rock: :mudstone, edge: 300 }]
+  land.tile(start) = Tile { ground: :gravel, plant: :fern, stones: pile }
+  land.tile(Spot { ..start, x: start.x + 1 }).plant = :cycad
+  land.tile(Spot { ..start, x: start.x + 2 }).ground = :pool
+  App.on(land, 1)
 }
 
 // The first gravel bar of floodplain 42, and the quickest way there from the start.

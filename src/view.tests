@@ -2,47 +2,26 @@
 import extra/tui { Key }
 import ./floodplain { Floodplain, Spot, Stream, Tile, start }
 import ./landscape
-import ./setups { granite, quartz, sandstone }
+import ./screens { frame_after, picnic_after, rests }
+import ./setups { granite, picnic, quartz, sandstone }
 import ./stones { Rock, Stone }
 
 const right = "\x1b[C"
 
-fn screen_of(edit state: App, keys: Str, size: (Int, Int) = (80, 24)) -> Text {
-  var session = ui.Session.new(size)
-  session.send_keys(keys, uses_alt: false)
-  session.render((edit provider) => with ui.View = edit provider { show(edit state) }).text()
-}
-
-// She stands on a fern and two stones, with a cycad and then a pool to her east.
-fn picnic() -> App {
-  var land = Floodplain.new()
-  pile: List<Stone> = [granite, Stone { rock: :mudstone, edge: 300 }]
-  land.tile(start) = Tile { ground: :gravel, plant: :fern, stones: pile }
-  land.tile(Spot { ..start, x: start.x + 1 }).plant = :cycad
-  land.tile(Spot { ..start, x: start.x + 2 }).ground = :pool
-  App.on(land, 1)
-}
-
-// The text on the screen after these keys are typed at the picnic.
-fn screen_after(keys: Str) -> Text {
-  var state = picnic()
-  screen_of(edit state, keys)
-}
-
 test "the screen shows her, the clock and the way to go" {
-  screen = screen_after("")
+  screen = picnic_after("")
   expect screen.contains("~@") and screen.contains("Day 1/14")
   expect screen.contains("134 steps to go · 336 hours left")
   expect screen.contains("First, she needs stones.")
 }
 
 test "arrows and letters walk, and she faces the way that she last went" {
-  expect screen_after(each(right, "d", "l")).contains("133 steps to go · 335 hours left")
-  expect screen_after("da").contains("@~")
+  expect picnic_after(each(right, "d", "l")).contains("133 steps to go · 335 hours left")
+  expect picnic_after("da").contains("@~")
 }
 
 test "the gut lists what she swallowed in order, with what each meal will yield" {
-  screen = screen_after("ggeg")
+  screen = picnic_after("ggeg")
   expect screen.contains("Gut 5/12") and screen.contains("Grind 21   Walking -9/hour")
   rows = ["granite   ━━━━━━ grind 18", "fern      +120 in 4h", "mudstone  ━━──── grind 1"]
   places = rows.filter_map(row => screen.find_bytes(row))
@@ -50,31 +29,31 @@ test "the gut lists what she swallowed in order, with what each meal will yield"
 }
 
 test "a meal is announced with its grinding and its energy" {
-  expect screen_after("e     ").contains("The fern is barely ground: +15 energy.")
-  expect screen_after("gge     ").contains("The fern is fully ground: +120 energy.")
+  expect picnic_after("e     ").contains("The fern is barely ground: +15 energy.")
+  expect picnic_after("gge     ").contains("The fern is fully ground: +120 energy.")
 }
 
 test "c offers the poorest stone, and another can be chosen" {
-  expect screen_after("gggc").contains(">o  mudstone")
-  expect screen_after("gggcc").contains("She coughs up the dull mudstone.")
-  expect screen_after("gggcj\r").contains("She coughs up the rough granite.")
+  expect picnic_after("gggc").contains(">o  mudstone")
+  expect picnic_after("gggcc").contains("She coughs up the dull mudstone.")
+  expect picnic_after("gggcj\r").contains("She coughs up the rough granite.")
 }
 
 test "backing out of a cough takes no time and no stone" {
-  screen = screen_after("gggc\x1b")
+  screen = picnic_after("gggc\x1b")
   expect screen.contains("Gut 3/12") and screen.contains("334 hours left")
 }
 
 test "at a pile, g offers the stone that grinds the most, and describes each in turn" {
-  expect screen_after("g").contains("rough granite, 1 of 2 at her feet")
-  screen = screen_after(each("gj", "gk"))
+  expect picnic_after("g").contains("rough granite, 1 of 2 at her feet")
+  screen = picnic_after(each("gj", "gk"))
   expect screen.contains("dull mudstone, 2 of 2 at her feet") and screen.contains("Adds 1 to her")
-  expect screen_after("gj\r").contains("She gulps down the dull mudstone.")
-  expect screen_after("ggccg").contains("rough granite, 2 of 2 at her feet")
+  expect picnic_after("gj\r").contains("She gulps down the dull mudstone.")
+  expect picnic_after("ggccg").contains("rough granite, 2 of 2 at her feet")
 }
 
 test "backing out of a pile takes no time and no stone" {
-  screen = screen_after("gj\x1b")
+  screen = picnic_after("gj\x1b")
   expect screen.contains("Gut 0/12") and screen.contains("336 hours left")
 }
 
@@ -87,24 +66,24 @@ fn at_a_pile(swallowed: [Stone], pile: [Stone]) -> App {
 
   land.tile(Spot { ..start, x: start.x + swallowed.size }).stones = pile
   var state = App.on(land, 1)
-  _ = screen_of(edit state, "gd".repeat(swallowed.size))
+  _ = frame_after(edit state, "gd".repeat(swallowed.size))
   state
 }
 
 test "the poorest stone is the one that grinds the least for its weight" {
   var state = at_a_pile([quartz, Stone { rock: :granite, edge: 500 }, quartz], [])
-  expect screen_of(edit state, "cc").contains("She coughs up the worn granite.")
+  expect frame_after(edit state, "cc").text().contains("She coughs up the worn granite.")
 }
 
 test "a stone that she coughs up can be swallowed again, from under one that doesn't fit" {
   var state = at_a_pile(List.filled(5, granite) + [quartz, sandstone], [granite])
-  expect screen_of(edit state, "cc").contains("She coughs up the rough sandstone.")
-  expect screen_of(edit state, "gjg").contains("She gulps down the rough sandstone.")
+  expect frame_after(edit state, "cc").text().contains("She coughs up the rough sandstone.")
+  expect frame_after(edit state, "gjg").text().contains("She gulps down the rough sandstone.")
 }
 
 test "a worn granite that she coughs up doesn't keep her from the quartz that she came for" {
   var state = at_a_pile([Stone { rock: :granite, edge: 500 }], [quartz])
-  _ = screen_of(edit state, "ccgjg")
+  _ = frame_after(edit state, "ccgjg")
   expect state.journey.stomach.stones() == [quartz]
 }
 
@@ -135,71 +114,71 @@ test "she can swallow any stone at her feet that fits, and no other" (pile: Pile
 }
 
 test "she says why she can't do something" {
-  expect screen_after("dd").contains("She can't get through the deep pool.")
-  expect screen_after("ee").contains("There's nothing to eat here.")
-  expect screen_after("dg").contains("There's no stone here.")
-  expect screen_after("c").contains("She has no stone to cough up.")
+  expect picnic_after("dd").contains("She can't get through the deep pool.")
+  expect picnic_after("ee").contains("There's nothing to eat here.")
+  expect picnic_after("dg").contains("There's no stone here.")
+  expect picnic_after("c").contains("She has no stone to cough up.")
 }
 
 test "the plant at her feet is judged by her present stones" {
-  expect screen_after("").contains("fern and rough granite, at her feet")
-  expect screen_after("").contains("Far too tough for her: 15 of its 120 energy, in 6 hours.")
-  expect screen_after("gg").contains("She can handle it: 120 of its 120 energy, in 6 hours.")
+  expect picnic_after("").contains("fern and rough granite, at her feet")
+  expect picnic_after("").contains("Far too tough for her: 15 of its 120 energy, in 6 hours.")
+  expect picnic_after("gg").contains("She can handle it: 120 of its 120 energy, in 6 hours.")
 }
 
 test "what inspecting says about a plant is what she gets" {
-  screen = screen_after("ggi")
+  screen = picnic_after("ggi")
   expect screen.contains("cycad, 1 east") and screen.contains("335 hours left")
   expect screen.contains("Too tough for her stones: 166 of its 300 energy, in 10 hours.")
-  expect screen_after("ggde{" ".repeat(9)}").contains("The cycad is poorly ground: +166 energy.")
+  expect picnic_after("ggde{rests(9)}").contains("The cycad is poorly ground: +166 energy.")
 }
 
 test "inspecting goes around the nearest things, or anywhere with the arrows" {
-  expect screen_after("ii").contains("fern and rough granite, at her feet")
-  expect screen_after("id").contains("deep pool, 2 east")
-  expect screen_after("iwaaaaaaa").contains("meadow, 2 west, 1 north")
-  expect screen_after("ei\x1b").contains("Adds 18 to her grind, and 3 to the cost")
+  expect picnic_after("ii").contains("fern and rough granite, at her feet")
+  expect picnic_after("id").contains("deep pool, 2 east")
+  expect picnic_after("iwaaaaaaa").contains("meadow, 2 west, 1 north")
+  expect picnic_after("ei\x1b").contains("Adds 18 to her grind, and 3 to the cost")
 }
 
 test "the map names every gravel bar, and looking at it takes no time" {
   var state = App.new(u32(each(0..10)))
-  screen = screen_of(edit state, "m")
+  screen = frame_after(edit state, "m").text()
   bars = state.journey.plain.streams.count(stream => stream.bar is not none)
   expect screen.count("◆ quartz") + screen.count("■ granite") == bars and screen.contains("@")
-  expect screen_of(edit state, "d").contains("134 steps to go · 336 hours left")
+  expect frame_after(edit state, "d").text().contains("134 steps to go · 336 hours left")
 }
 
 test "the help and the keys fit on a screen of 80 by 24" {
-  expect not screen_after(each("", "?", "m", "i", "g", "ggc")).contains("…")
-  expect screen_after("?").contains("She can't chew")
+  expect not picnic_after(each("", "?", "m", "i", "g", "ggc")).contains("…")
+  expect picnic_after("?").contains("She can't chew")
 }
 
 test "quitting a journey that has begun takes a second key" {
   var state = picnic()
-  expect screen_of(edit state, "dq").contains("won't be saved")
-  _ = screen_of(edit state, "nq")
+  expect frame_after(edit state, "dq").text().contains("won't be saved")
+  _ = frame_after(edit state, "nq")
   expect not state.has_quit
-  _ = screen_of(edit state, "q")
+  _ = frame_after(edit state, "q")
   expect state.has_quit
 }
 
 test "the ending stays until another journey is chosen" {
   var state = picnic()
-  screen = screen_of(edit state, "gges{"d".repeat(200)}e ")
+  screen = frame_after(edit state, "gges{"d".repeat(200)}e ").text()
   expect screen.contains("Too hungry") and screen.contains("From 1 meal, she got 100%")
   (key, seed) = each(("r", 1), ("n", 2))
-  _ = screen_of(edit state, key)
+  _ = frame_after(edit state, key)
   expect state.seed == seed and state.journey == Game.new(landscape.generate(seed))
 }
 
 test "floodplain 0 comes after the last one" {
   var state = App.new(4294967295)
-  expect not screen_of(edit state, " ".repeat(133)).contains("Too hungry")
-  expect screen_of(edit state, " ").contains("Too hungry · floodplain 4294967295 ")
+  expect not frame_after(edit state, rests(133)).text().contains("Too hungry")
+  expect frame_after(edit state, " ").text().contains("Too hungry · floodplain 4294967295 ")
   (key, seed) = each(("n", 0), ("r", 4294967295))
-  _ = screen_of(edit state, key)
+  _ = frame_after(edit state, key)
   expect state == App.new(u32(seed))
-  expect screen_of(edit state, "?").contains("Stones for Supper · floodplain {seed} ")
+  expect frame_after(edit state, "?").text().contains("Stones for Supper · floodplain {seed} ")
 }
 
 test "no keys can upset it" (choices: List<u8>) {
@@ -207,20 +186,21 @@ test "no keys can upset it" (choices: List<u8>) {
   keys = "wasdddeeggcci\t\rm ?x\x1btt."
   for choice in choices.first_items(40) {
     at = Int(choice) % keys.size
-    expect screen_of(edit state, keys[at..at + 1]).contains("Energy")
+    expect frame_after(edit state, keys[at..at + 1]).text().contains("Energy")
   }
 }
 
 test "a screen of any size can be drawn" (columns: u8, rows: u8) {
   var state = App.new(1)
-  expect screen_of(edit state, each("", "m", "?", "t", "tm", "t\x1bm"), (Int(columns), Int(rows)))
+  expect frame_after(edit state, each("", "m", "?", "t", "tm", "t\x1bm"), (Int(columns), Int(rows)))
+      .text()
       .lines().size
     <= max(rows, 1)
 }
 
 test "the top line follows her energy and the days" {
-  expect screen_after(" ".repeat(23)).contains("Day 1/14   Energy ━━━━━━━━━────── 331 ")
-  expect screen_after(" ".repeat(24)).contains("Day 2/14   Energy ━━━━━━━━━────── 328 ")
+  expect picnic_after(rests(23)).contains("Day 1/14   Energy ━━━━━━━━━────── 331 ")
+  expect picnic_after(rests(24)).contains("Day 2/14   Energy ━━━━━━━━━────── 328 ")
 }
 
 test "each key for a direction walks that way" {
@@ -231,31 +211,31 @@ test "each key for a direction walks that way" {
     ([right, "d", "l"], 1, 0),
   )
   var state = picnic()
-  _ = screen_of(edit state, keys[each(0..3)])
+  _ = frame_after(edit state, keys[each(0..3)])
   expect state.journey.spot == Spot { x: start.x + dx, y: start.y + dy }
 }
 
 test "no key in the help, the map, inspecting or the question costs her anything, but e to eat" {
   var state = picnic()
-  _ = screen_of(edit state, "gg")
+  _ = frame_after(edit state, "gg")
   before = copy state.journey
   keys = "wasdegci\t\rm ?qyn\x1bt."
   at = each(0..keys.size)
   typed = "{each("?", "m", "i", "q")}{keys[at..at + 1]}"
-  _ = screen_of(edit state, typed)
+  _ = frame_after(edit state, typed)
   expect (state.journey == before) == (typed != "ie")
 }
 
 test "inspecting gives a worn stone's real grind, and the hours of a step" {
-  expect screen_after("egg").contains("dull mudstone, at her feet")
-  expect screen_after("egg").contains("Adds 1 to her grind, and 1 to the cost")
-  expect screen_after("w").contains("A step takes 1 hour.")
-  expect screen_after("id").contains("She can't get through.")
+  expect picnic_after("egg").contains("dull mudstone, at her feet")
+  expect picnic_after("egg").contains("Adds 1 to her grind, and 1 to the cost")
+  expect picnic_after("w").contains("A step takes 1 hour.")
+  expect picnic_after("id").contains("She can't get through.")
 
   var land = Floodplain.new()
   land.tile(start).ground = :mud
   var state = App.on(land, 1)
-  expect screen_of(edit state, "").contains("A step takes 2 hours.")
+  expect frame_after(edit state, "").text().contains("A step takes 2 hours.")
 }
 
 test "she's pointed to the next gravel bar, until she has left it well behind" {
@@ -265,10 +245,14 @@ test "she's pointed to the next gravel bar, until she has left it well behind" {
   }
 
   var state = App.on(land, 1)
-  expect screen_of(edit state, "").contains("Gravel bar with quartz: 3 east, 10 north.")
-  expect screen_of(edit state, "d".repeat(9)).contains("Gravel bar with quartz: 6 west, 10 north.")
-  expect screen_of(edit state, "d").contains("Gravel bar with granite: 8 east, 12 south.")
-  expect screen_of(edit state, "d".repeat(15)).contains("There are no more gravel bars ahead.")
+  expect frame_after(edit state, "").text().contains("Gravel bar with quartz: 3 east, 10 north.")
+  expect frame_after(edit state, "d".repeat(9))
+    .text()
+    .contains("Gravel bar with quartz: 6 west, 10 north.")
+  expect frame_after(edit state, "d").text().contains("Gravel bar with granite: 8 east, 12 south.")
+  expect frame_after(edit state, "d".repeat(15))
+    .text()
+    .contains("There are no more gravel bars ahead.")
 }
 
 // She has two fresh granites, and cycads grow all the way to the forest.
@@ -277,21 +261,23 @@ fn at_a_feast() -> App {
   for x in start.x..forest_edge { land.tile(Spot { ..start, x }).plant = :cycad }
   land.tile(start).stones = List.filled(2, granite)
   var state = App.on(land, 1)
-  _ = screen_of(edit state, "ggg")
+  _ = frame_after(edit state, "ggg")
   state
 }
 
 test "she says how much room she lacks, and how much of a meal was wasted" {
   var state = at_a_feast()
-  expect screen_of(edit state, "edede").contains("That needs 3 room.")
+  expect frame_after(edit state, "edede").text().contains("That needs 3 room.")
 
   // She has 400 less 2 steps at 11 and 10 other hours at 3 when the first 300 come.
-  expect screen_of(edit state, " ".repeat(6)).contains("+300 energy. She's too full for 48 of it.")
+  expect frame_after(edit state, rests(6))
+    .text()
+    .contains("+300 energy. She's too full for 48 of it.")
 }
 
 test "a well-fed dawdler is too late" {
   var state = at_a_feast()
-  _ = screen_of(edit state, "{"ddddde      ".repeat(15)}{" ".repeat(160)}")
+  _ = frame_after(edit state, "{"ddddde      ".repeat(15)}{rests(160)}")
   expect state.journey.hour == 336 and state.journey.energy > 0
-  expect screen_of(edit state, "").contains("Too late")
+  expect frame_after(edit state, "").text().contains("Too late")
 }
