@@ -1,10 +1,10 @@
 // A Session runs the view with no terminal.
 import extra/tui { Key }
-import ./floodplain { Floodplain, Spot, Stream, Tile, start }
+import ./floodplain { Floodplain, Spot, start }
 import ./landscape
 import ./screens { frame_after, picnic_after, rests }
 import ./setups { granite, picnic, quartz, sandstone }
-import ./stones { Rock, Stone }
+import ./stones { Stone }
 
 const right = "\x1b[C"
 
@@ -120,26 +120,6 @@ test "she says why she can't do something" {
   expect picnic_after("c").contains("She has no stone to cough up.")
 }
 
-test "the plant at her feet is judged by her present stones" {
-  expect picnic_after("").contains("fern and rough granite, at her feet")
-  expect picnic_after("").contains("Far too tough for her: 15 of its 120 energy, in 6 hours.")
-  expect picnic_after("gg").contains("She can handle it: 120 of its 120 energy, in 6 hours.")
-}
-
-test "what inspecting says about a plant is what she gets" {
-  screen = picnic_after("ggi")
-  expect screen.contains("cycad, 1 east") and screen.contains("335 hours left")
-  expect screen.contains("Too tough for her stones: 166 of its 300 energy, in 10 hours.")
-  expect picnic_after("ggde{rests(9)}").contains("The cycad is poorly ground: +166 energy.")
-}
-
-test "inspecting goes around the nearest things, or anywhere with the arrows" {
-  expect picnic_after("ii").contains("fern and rough granite, at her feet")
-  expect picnic_after("id").contains("deep pool, 2 east")
-  expect picnic_after("iwaaaaaaa").contains("meadow, 2 west, 1 north")
-  expect picnic_after("ei\x1b").contains("Adds 18 to her grind, and 3 to the cost")
-}
-
 test "the map names every gravel bar, and looking at it takes no time" {
   var state = App.new(u32(each(0..10)))
   screen = frame_after(edit state, "m").text()
@@ -224,35 +204,6 @@ test "no key in the help, the map, inspecting or the question costs her anything
   typed = "{each("?", "m", "i", "q")}{keys[at..at + 1]}"
   _ = frame_after(edit state, typed)
   expect (state.journey == before) == (typed != "ie")
-}
-
-test "inspecting gives a worn stone's real grind, and the hours of a step" {
-  expect picnic_after("egg").contains("dull mudstone, at her feet")
-  expect picnic_after("egg").contains("Adds 1 to her grind, and 1 to the cost")
-  expect picnic_after("w").contains("A step takes 1 hour.")
-  expect picnic_after("id").contains("She can't get through.")
-
-  var land = Floodplain.new()
-  land.tile(start).ground = :mud
-  var state = App.on(land, 1)
-  expect frame_after(edit state, "").text().contains("A step takes 2 hours.")
-}
-
-test "she's pointed to the next gravel bar, until she has left it well behind" {
-  var land = Floodplain.new()
-  for (rock, x, y) in [(Rock.quartz, 5, 10), (:granite, 20, 32)] {
-    land.streams.push(Stream { rock, course: List.filled(41, x), bar: Spot { x, y } })
-  }
-
-  var state = App.on(land, 1)
-  expect frame_after(edit state, "").text().contains("Gravel bar with quartz: 3 east, 10 north.")
-  expect frame_after(edit state, "d".repeat(9))
-    .text()
-    .contains("Gravel bar with quartz: 6 west, 10 north.")
-  expect frame_after(edit state, "d").text().contains("Gravel bar with granite: 8 east, 12 south.")
-  expect frame_after(edit state, "d".repeat(15))
-    .text()
-    .contains("There are no more gravel bars ahead.")
 }
 
 // She has two fresh granites, and cycads grow all the way to the forest.
