@@ -83,6 +83,14 @@ test "the whole map has her, each gravel bar and each stream where they really a
   }
 }
 
+test "the whole map names every gravel bar, and looking at it takes no time" {
+  var state = App.new(u32(each(0..10)))
+  screen = frame_after(edit state, "m").text()
+  bars = state.journey.plain.streams.count(stream => stream.bar is not none)
+  expect screen.count("◆ quartz") + screen.count("■ granite") == bars and screen.contains("@")
+  expect frame_after(edit state, "d").text().contains("134 steps to go · 336 hours left")
+}
+
 test "a small screen shows the bars in the same places, scaled down" {
   var state = App.new(Seed(each(0..10)))
   rows = copy cells_of(frame_after(edit state, "m"))[1..]
@@ -186,7 +194,7 @@ test "the near map marks just the way to a kept goal, and hides no plant or ston
   }
 }
 
-test "so does the whole map, at either scale" {
+test "the whole map marks just the way to a kept goal, at either scale" {
   (size, scale, left) = each((roomy, 1, 0), ((80, 24), 2, 5))
   var state = App.new(42)
   before = copy cells_of(frame_after(edit state, "m", size))[1..]
@@ -258,7 +266,7 @@ test "a goal on a plant in mud is highlighted, and isn't an X" {
   expect not rows.any(row => text_of(row).contains("X"))
 }
 
-test "so is one in a cell of mud that stands for several tiles" {
+test "a goal on a plant is highlighted in a cell of mud that stands for several tiles" {
   var state = App.new(42)
   frame = frame_after(edit state, "iwwwdddtm")
   expect frame.text().contains("Trip to horsetail, 3 east, 2 north")
@@ -316,7 +324,7 @@ fn mossy(ground: Ground) -> App {
   App.on(land, 1)
 }
 
-test "it does so whatever ground they grow on" {
+test "with a cell for each tile, the whole map shows and marks plants on any ground" {
   check_plants(mossy(each(Ground.all)), each("m", "itm"))
 }
 

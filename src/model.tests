@@ -182,7 +182,7 @@ fn careless_step(model: Model, haste: Int, edit rng: Rng) -> Step {
   }
 }
 
-test "it agrees over whole journeys, through the drought and to each of the endings" {
+test "the game agrees with the model over whole journeys, through the drought and to each ending" {
   var endings = Set<Ending>(), withered_meals = 0, laden_wading = 0
   for seed in 0..60 {
     var rng = random.new(seed)

@@ -126,7 +126,7 @@ test "the gut's rows, the map's colors and inspecting all come true" (stops: Lis
   check_promises(after_stops(stops.first_items(12)))
 }
 
-test "they come true of a gut with several meals, whose stones suit some plants and not others" {
+test "the screen's promises come true of several meals, with stones that suit only some plants" {
   state =
     after_stops([:stone(quartz), :plant(:cycad), :stone(sandstone), :plant(:fern), :plant(:moss)])
   stomach = state.journey.stomach

@@ -154,7 +154,7 @@ test "going to eat is just walking and eating by hand" (seed: u32, swallowed: Li
   if ways.find(before.plain, before.spot, goal) is some(way) { _ = check_going_to_eat(before, way) }
 }
 
-test "it's so for each reason that she's refused, and when she isn't" {
+test "going to eat agrees with doing it by hand for each reason that she's refused, and when she isn't" {
   var outcomes = List<Hindrance?>()
   for seed in 0..150 {
     before = in_a_fix(seed, List.filled(seed % 7, Morsel.plant(:ginkgo)))

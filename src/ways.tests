@@ -90,7 +90,7 @@ test "the way agrees with a plain model on any patch of ground" (seed: u32, from
   )
 }
 
-test "it agrees on real floodplains, to each bar, back again and to the forest" {
+test "the way agrees with the model on real floodplains, to each bar, back again and to the forest" {
   land = landscape.generate(each(0..3))
   check_way(land, start, forest)
   for bar in land.streams.filter_map(stream => stream.bar) {
