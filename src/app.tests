@@ -1,7 +1,7 @@
 // The keys for her own actions, and for quitting and starting again. The other keys are tested in
 // inspect.tests, planning.tests, going.tests, going_to_eat.tests and goals.tests.
 import ./floodplain { start }
-import ./screens { frame_after, picnic_after, rests }
+import ./screens { after, frame_after, is_alike, picnic_after, rests, sees }
 import ./setups { granite, picnic, quartz, sandstone }
 
 // Only this file may fill in an App's fields, so the other tests have it do that.
@@ -27,6 +27,14 @@ test "each key for a direction walks that way" {
   var state = picnic()
   _ = frame_after(edit state, keys[each(0..3)])
   expect state.journey.spot == Spot { x: start.x + dx, y: start.y + dy }
+}
+
+test "a step off the western edge is refused for free" {
+  var state = App.new(2)
+  sees(edit state, "aa", [" 390 ", "334 hours left"])
+  at_the_edge = copy state
+  sees(edit state, "a", ["The floodplain ends here. The forest is to the east."])
+  expect state.journey.spot.x == 0 and is_alike(state, at_the_edge)
 }
 
 test "c offers the poorest stone, and another can be chosen" {
@@ -127,6 +135,10 @@ test "quitting a journey that has begun takes a second key" {
   expect not state.has_quit
   _ = frame_after(edit state, "q")
   expect state.has_quit
+}
+
+test "y also answers the question about quitting" {
+  expect not after("aaaq", 2).has_quit and after("aaaqy", 2).has_quit
 }
 
 test "the ending stays until another journey is chosen" {

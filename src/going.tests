@@ -45,6 +45,15 @@ test "a trip to her own spot costs nothing" {
   expect is_alike(state, App.new(42))
 }
 
+test "a trip that takes her last hour has none to spare, and wins" {
+  var state = playing(nearly_there(100, 3))
+  sees(edit state, "t", [
+    "The walk takes 3 hours, and she'd arrive with 85 energy.",
+    "No detour, with 0 hours to spare at the forest.",
+  ])
+  sees(edit state, "\r", ["She made it"])
+}
+
 test "a trip into the forest wins with her last hour and energy, and not with less" {
   (energy, hours_left, outcome) = each(
     (15, 3, "She made it"),

@@ -13,6 +13,17 @@ test "inspecting goes around the nearest things, or anywhere with the arrows" {
   expect picnic_after("ei\x1b").contains("Adds 18 to her grind, and 3 to the cost")
 }
 
+test "i and Tab go through the plants and stones up to 12 steps away, and then start again" {
+  key = each("i", "\t")
+  var state = App.new(42)
+  sees(edit state, key, ["horsetail, 1 south"])
+  sees(edit state, key.repeat(33), ["╭ fern, 1 east, 11 south"])
+  sees(edit state, key, ["horsetail, 1 south"])
+
+  // This is the stone that's a step too far.
+  expect state.journey.best_stone_at(Spot { x: 11, y: 16 })?.rock == :sandstone
+}
+
 test "the plant at her feet is judged by her present stones" {
   expect picnic_after("").contains("fern and rough granite, at her feet")
   expect picnic_after("").contains("Far too tough for her: 15 of its 120 energy, in 6 hours.")

@@ -46,3 +46,9 @@ test "the program says so if there's no terminal" {
   Terminal.attached = false
   expect main() == 1 and Log.lines.any(line => line.contains("can't use the terminal"))
 }
+
+test "a floodplain that's too large or isn't a number is refused before the game starts" {
+  Env.arguments = [each("4294967296", "abc")]
+  expect main() == 2 and Log.lines.any(line => line.contains("FLOODPLAIN"))
+  expect Stdout.out.is_empty() and Terminal.mode is :normal
+}

@@ -1,8 +1,10 @@
 // What the screen shows apart from the maps: the top line, her gut, the news, the help and the
 // endings.
 import ./floodplain { Floodplain, Spot, start }
-import ./screens { frame_after, picnic_after, playing, rests, sees }
-import ./setups { granite, nearly_full }
+import ./gut { Gut }
+import ./screens { after, frame_after, picnic_after, playing, rests, sees }
+import ./setups { granite, midway, nearly_full, quartz }
+import ./stones { Edge, Stone }
 
 test "the screen shows her, the clock and the way to go" {
   screen = picnic_after("")
@@ -16,12 +18,40 @@ test "the top line follows her energy and the days" {
   expect picnic_after(rests(24)).contains("Day 2/14   Energy ━━━━━━━━━────── 328 ")
 }
 
+test "the energy's gauge turns yellow below 200, and red below 100" {
+  (energy, color) =
+    each((200, looks.green), (199, looks.yellow), (100, looks.yellow), (99, looks.red))
+  var state = playing(midway(Floodplain.new(), start, energy, 300, Gut.new()))
+  top_line = frame_after(edit state, "").runs()[0]
+  expect top_line.first_where(run => run.text.contains("━"))?.style.color == color
+}
+
 test "the gut lists what she swallowed in order, with what each meal will yield" {
   screen = picnic_after("ggeg")
   expect screen.contains("Gut 5/12") and screen.contains("Grind 21   Walking -9/hour")
   rows = ["granite   ━━━━━━ grind 18", "fern      +120 in 4h", "mudstone  ━━──── grind 1"]
   places = rows.filter_map(row => screen.find_bytes(row))
   expect places.size == 3 and places.is_sorted()
+}
+
+// She stands on a quartz with this edge.
+fn on_a_quartz(edge: Edge) -> App {
+  var land = Floodplain.new()
+  land.tile(start).stones.push(Stone { ..quartz, edge })
+  App.on(land, 1)
+}
+
+test "a stone is rough, worn, dull or smooth by its edge" {
+  (edge, word) =
+    each((700, "rough"), (699, "worn"), (350, "worn"), (349, "dull"), (1, "dull"), (0, "smooth"))
+  var state = on_a_quartz(edge)
+  sees(edit state, "", ["{word} quartz, at her feet"])
+}
+
+test "a smooth stone's row in her gut says so in place of its grind" {
+  var state = on_a_quartz(0)
+  sees(edit state, "g", ["quartz    ────── smooth "])
+  expect not frame_after(edit state, "").text().contains("grind 0")
 }
 
 test "a meal is announced with its grinding and its energy" {
@@ -71,6 +101,19 @@ test "the help or the key line shows each key for trips" {
   )
   var state = App.new(42)
   sees(edit state, keys, texts.split('|').list())
+}
+
+test "she ends on the mud if the first hour of a step into it starves her, and the ending says so" {
+  var state = after(rests(133))
+  sees(edit state, "d", [
+    "202 hours left",
+    "Her legs fold under her, 133 steps from the ",  // It wraps here.
+    "│   forest. ",
+    "She swallowed 0 stones and coughed up 0.",
+    "She never finished a meal.",
+  ])
+  journey = state.journey
+  expect journey.spot == Spot { x: 3, y: 20 } and journey.plain.tile(journey.spot).ground is :mud
 }
 
 test "a well-fed dawdler is too late" {

@@ -40,6 +40,10 @@ fn main() {
   terminal.add(winning_keys.join("").bytes)
   wait_for(terminal, edit screen, "She made it")
   wait_for(terminal, edit screen, "0 steps to go · 91 hours left")
+  wait_for(terminal, edit screen, "under the green trees with 91 ")  // It wraps here.
+  wait_for(terminal, edit screen, "hours to spare.")
+  wait_for(terminal, edit screen, "She swallowed 5 stones and coughed up 4.")
+  wait_for(terminal, edit screen, "From 20 meals, she got 79% of the energy.")
   terminal.add("n".bytes)
   wait_for(terminal, edit screen, "134 steps to go · 336 hours left")
 
