@@ -214,13 +214,13 @@ fn App.go(edit self, planning: Planning) {
   trips.go(edit @journey, way.steps) catch loss { return @refuse(words.for_refused_trip(loss)) }
   for step in way.steps { @face(step) }
   @stop_planning(none)
-  @catch_up(words.for_trip(@journey.hour - set_out, @journey.history[known..]))
+  @catch_up(words.for_trip(@journey.hour - set_out, @journey.history[known..], false))
 }
 
 fn App.go_and_eat(edit self, goal: Spot) {
   way = ways.find(@journey.plain, @journey.spot, goal) else return @refuse(words.no_way())
   (set_out, known) = (@journey.hour, @journey.history.size)
-  plant = trips.go_and_eat(edit @journey, way.steps) catch hindrance {
+  _ = trips.go_and_eat(edit @journey, way.steps) catch hindrance {
     return @refuse(words.for_hindrance(hindrance))
   }
 
@@ -230,9 +230,7 @@ fn App.go_and_eat(edit self, goal: Spot) {
   passed_goal = @kept?.to is some(kept) and kept != way.to and way.leads_over(kept)
   if passed_goal { @keep(none) }
   @mode = :roaming
-  @catch_up(
-    words.for_trip_to_eat(plant, @journey.hour - set_out, @journey.history[known..], passed_goal)
-  )
+  @catch_up(words.for_trip(@journey.hour - set_out, @journey.history[known..], passed_goal))
 }
 
 fn App.refuse(edit self, refusal: Run) {

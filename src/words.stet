@@ -4,7 +4,6 @@ import ./floodplain { Spot }
 import ./forecast
 import ./game { Event, Refusal }
 import ./looks { colored, plain }
-import ./plants { Plant }
 import ./stones { Edge, Stone }
 import ./trips { Hindrance, Loss, Plan }
 
@@ -21,12 +20,16 @@ pub fn first_hint() -> Run {
   plain("First, she needs stones. Stand on one (●) in the stream ahead, and press g.")
 }
 
+const wore_smooth = "A stone has worn smooth. It's only dead weight now."
+
+fn warning(text: Str) -> Run { colored(text, looks.orange) }
+
 pub fn for_event(event: Event) -> Run {
   match event {
     :ate(plant) => plain("She eats the {plant.title}.")
     :gulped(stone) => plain("She gulps down the {stone_name(stone)}.")
     :coughed(stone) => plain("She coughs up the {stone_name(stone)}.")
-    :wore_smooth => colored("A stone has worn smooth. It's only dead weight now.", looks.orange)
+    :wore_smooth => warning(wore_smooth)
     :digested(meal, wasted) => {
       verdict = forecast.verdict(meal)
       waste = if wasted > 0 { " She's too full for {wasted} of it." } else { "" }
@@ -84,39 +87,19 @@ pub fn no_goal() -> Run {
   plain("She has no goal. Press t to choose one, and Esc to keep it.")
 }
 
-pub fn for_trip(hours_taken: Int, events: [Event]) -> List<Run> {
-  energy = total_yield(events)
-  with_wear(
-    "She walks for {hours(hours_taken)}, and her meals yield {energy} energy on the way.",
-    events,
-  )
-}
+// The news has two rows. The first tells of the trip and all of its meals, and any warnings share
+// the second.
+pub fn for_trip(hours_taken: Int, events: [Event], passed_goal: Bool) -> List<Run> {
+  energy = events.sum(event => if event is :digested(meal, _) { meal.energy() } else { 0 })
+  summary = plain(match events.first_where(event => event is :ate(_)) {
+    some(:ate(plant)) => "She eats the {plant.title}: {hours(hours_taken)} in all, and {energy} energy from earlier meals."
+    else => "She walks for {hours(hours_taken)}, and her meals yield {energy} energy on the way."
+  })
 
-pub fn for_trip_to_eat(
-  plant: Plant,
-  hours_taken: Int,
-  events: [Event],
-  passed_goal: Bool,
-) -> List<Run> {
-  energy = total_yield(events)
-  lines = with_wear(
-    "She eats the {plant.title}: {hours(hours_taken)} in all, and {energy} energy from earlier meals.",
-    events,
-  )
-  if not passed_goal { return lines }
-
-  // The news has two rows, so the goal shares the second with a stone that wore smooth.
-  wear = if lines is [_, stone] { "{stone.text} " } else { "" }
-  [lines[0], colored("{wear}She passed her goal.", looks.orange)]
-}
-
-// A trip's meals are told together, so that they fit.
-fn total_yield(events: [Event]) -> Int {
-  events.sum(event => if event is :digested(meal, _) { meal.energy() } else { 0 })
-}
-
-fn with_wear(trip: Str, events: [Event]) -> List<Run> {
-  if events.has(:wore_smooth) { [plain(trip), for_event(:wore_smooth)] } else { [plain(trip)] }
+  var warnings = List<Str>()
+  if events.has(:wore_smooth) { warnings.push(wore_smooth) }
+  if passed_goal { warnings.push("She passed her goal.") }
+  if warnings.is_empty() { [summary] } else { [summary, warning(warnings.join(" "))] }
 }
 
 // Where one spot is from another, as in "4 east, 2 north".
