@@ -5,7 +5,8 @@ import ./game { Action, Ending, Game }
 import ./inspect
 import ./landscape
 import ./stones { Stone }
-import ./trips { Plan }
+import ./targets { Target }
+import ./trips
 import ./ways { Way }
 import ./words
 
@@ -15,22 +16,14 @@ pub const news_lines = 2
 // for again.
 pub type Seed = u32
 
-// `walk` tells of the walk to a living plant that isn't at her feet. `refusal` says why she didn't
-// go, until the spot moves.
-pub data Inspecting { spot: Spot, walk: Run?, refusal: Run? = none }
-
-// `plan` is none if there's no way to the goal. `refusal` says why she didn't go, until the goal
-// moves.
-pub data Planning { goal: Spot, plan: Plan?, on_whole_map: Bool, refusal: Run? = none }
-
 pub type Mode =
   | roaming
   | help
   | confirming_quit
   | ended(Ending)
   | overview
-  | inspecting(Inspecting)
-  | planning(Planning)
+  | inspecting(Target)
+  | planning(Target, on_whole_map: Bool)
   | choosing_stone(Int)      // to cough up, by its place in the queue
   | choosing_from_pile(Int)  // to gulp, by its place in the pile at her feet
 
@@ -52,13 +45,11 @@ pub fn App.on(take plain: Floodplain, seed: Seed) -> App {
 
 pub fn App.show_help(edit self) { @mode = :help }
 
-pub fn App.shows_whole_map(self) -> Bool {
-  @mode is :overview | :planning(Planning { on_whole_map: true, .. })
-}
+pub fn App.shows_whole_map(self) -> Bool { @mode is :overview | :planning(_, true) }
 
 // The way that the maps mark.
 pub fn App.way(self) -> Way? {
-  if @mode is :planning(planning) { planning.plan?.way } else { @kept }
+  if @mode is :planning(target, _) { target.way(@journey) } else { @kept }
 }
 
 // The spot that the map keeps in view, and that's described below it.
@@ -66,11 +57,7 @@ pub fn App.focus(self) -> Spot { @cursor() else @journey.spot }
 
 // The spot that the walking keys move, when they don't move her.
 pub fn App.cursor(self) -> Spot? {
-  match @mode {
-    :inspecting(inspecting) => inspecting.spot
-    :planning(planning) => planning.goal
-    else => none
-  }
+  if @mode is :inspecting(target) | :planning(target, _) { target.spot } else { none }
 }
 
 fn direction_for(key: Key) -> Direction? {
@@ -90,8 +77,8 @@ pub fn App.press(edit self, key: Key) {
     :confirming_quit => if key is :char('q' | 'y') { @has_quit = true } else { @mode = :roaming }
     :ended(_) => @press_ended(key)
     :overview => if key is :char('t') { @start_planning() } else { @mode = :roaming }
-    :inspecting(inspecting) => @press_inspecting(key, inspecting.spot)
-    :planning(planning) => @press_planning(key, planning)
+    :inspecting(target) => @press_inspecting(key, target)
+    :planning(target, _) => @press_planning(key, target)
     :choosing_stone(at) => @press_choosing(key, at)
     :choosing_from_pile(at) => @press_at_pile(key, at)
   }
@@ -138,12 +125,11 @@ fn App.press_ended(edit self, key: Key) {
 }
 
 fn App.inspect(edit self, spot: Spot) {
-  has_walk = @journey.plant_at(spot) is not none and spot != @journey.spot
-  walk = if has_walk { words.for_walk(trips.plan(@journey, spot)) } else { none }
-  @mode = :inspecting(Inspecting { spot, walk })
+  @mode = :inspecting(targets.for_inspecting(@journey, spot))
 }
 
-fn App.press_inspecting(edit self, key: Key, spot: Spot) {
+fn App.press_inspecting(edit self, key: Key, target: Target) {
+  spot = target.spot
   if direction_for(key) is some(direction) {
     @inspect(spot.toward(direction) else spot)
   } else if key is :char('i') | :tab {
@@ -151,7 +137,7 @@ fn App.press_inspecting(edit self, key: Key, spot: Spot) {
   } else if key is :char('t') {
     @plan_for(spot)
   } else if key is :char('e') {
-    @go_and_eat(spot)
+    @go_and_eat(target)
   } else {
     @mode = :roaming
   }
@@ -169,22 +155,20 @@ fn App.start_planning(edit self) {
 }
 
 fn App.plan_for(edit self, goal: Spot) {
-  @mode =
-    :planning(Planning { goal, plan: trips.plan(@journey, goal), on_whole_map: @shows_whole_map() })
+  @mode = :planning(targets.for_planning(@journey, goal), @shows_whole_map())
 }
 
-fn App.press_planning(edit self, key: Key, planning: Planning) {
-  goal = planning.goal
+fn App.press_planning(edit self, key: Key, target: Target) {
+  goal = target.spot
   if direction_for(key) is some(direction) { return @plan_for(goal.toward(direction) else goal) }
   match key {
     :char('i') | :tab => @plan_for(@sight_after(goal))
     :char('t') => @plan_for(@landmark_after(goal))
-    :char('m') =>
-      @mode = :planning(Planning { ..planning, on_whole_map: not planning.on_whole_map })
-    :enter => @go(planning)
-    :char('e') => @go_and_eat(goal)
+    :char('m') => @mode = :planning(target, not @shows_whole_map())
+    :enter => @go(target)
+    :char('e') => @go_and_eat(target)
     :escape =>
-      @stop_planning(if goal == @journey.spot { @kept } else { planning.plan?.way else @kept })
+      @stop_planning(if goal == @journey.spot { @kept } else { target.way(@journey) else @kept })
     :char('x') => @stop_planning(none)
     else => {}
   }
@@ -201,15 +185,15 @@ fn App.keep(edit self, way: Way?) {
 }
 
 fn App.step_toward_goal(edit self) {
-  step = @kept?.steps[0] else return @say([words.no_goal()])
+  step = @kept?.steps[0] else return @refuse(words.no_goal())
   known = @journey.history.size
-  trips.go(edit @journey, [step]) catch loss { return @say([words.for_refused_trip(loss)]) }
+  trips.go(edit @journey, [step]) catch loss { return @refuse(words.for_refused_trip(loss)) }
   @face(step)
   @catch_up(@journey.history[known..].map(words.for_event))
 }
 
-fn App.go(edit self, planning: Planning) {
-  way = planning.plan?.way else return @refuse(words.no_way())
+fn App.go(edit self, target: Target) {
+  way = target.way(@journey) else return @refuse(words.no_way())
   (set_out, known) = (@journey.hour, @journey.history.size)
   trips.go(edit @journey, way.steps) catch loss { return @refuse(words.for_refused_trip(loss)) }
   for step in way.steps { @face(step) }
@@ -217,8 +201,8 @@ fn App.go(edit self, planning: Planning) {
   @catch_up(words.for_trip(@journey.hour - set_out, @journey.history[known..], false))
 }
 
-fn App.go_and_eat(edit self, goal: Spot) {
-  way = ways.find(@journey.plain, @journey.spot, goal) else return @refuse(words.no_way())
+fn App.go_and_eat(edit self, target: Target) {
+  way = target.way(@journey) else return @refuse(words.no_way())
   (set_out, known) = (@journey.hour, @journey.history.size)
   _ = trips.go_and_eat(edit @journey, way.steps) catch hindrance {
     return @refuse(words.for_hindrance(hindrance))
@@ -233,11 +217,12 @@ fn App.go_and_eat(edit self, goal: Spot) {
   @catch_up(words.for_trip(@journey.hour - set_out, @journey.history[known..], passed_goal))
 }
 
-fn App.refuse(edit self, refusal: Run) {
-  match @mode {
-    :inspecting(inspecting) => @mode = :inspecting(Inspecting { ..inspecting, refusal })
-    :planning(planning) => @mode = :planning(Planning { ..planning, refusal })
-    else => panic("a trip starts from inspecting or planning")
+// The reason stays with the spot under the cursor. If there's no cursor, it goes in the news.
+fn App.refuse(edit self, reason: Run) {
+  if edit @mode is :inspecting(target) | :planning(target, _) {
+    target.refusal = reason
+  } else {
+    @say([reason])
   }
 }
 
@@ -257,7 +242,7 @@ fn App.pile_size(self) -> Int { @journey.plain.tile(@journey.spot).stones.size }
 // large or too heavy.
 fn App.gulp_or_offer_pile(edit self) {
   best =
-    @journey.find_best_stone(@journey.spot) else return @say([words.for_refusal(:no_stone_here)])
+    @journey.find_best_stone(@journey.spot) else return @refuse(words.for_refusal(:no_stone_here))
   if @pile_size() == 1 { @act(:gulp(best)) } else { @mode = :choosing_from_pile(best) }
 }
 
@@ -285,7 +270,7 @@ fn App.stone_places(self) -> List<(Int, Stone)> {
 fn App.offer_stones(edit self) {
   match @stone_places().min_by(((_, stone)) => F64(stone.bite()) / F64(stone.rock.weight)) {
     some((at, _)) => @mode = :choosing_stone(at)
-    none => @say([words.for_refusal(:not_a_stone)])
+    none => @refuse(words.for_refusal(:not_a_stone))
   }
 }
 
@@ -303,7 +288,7 @@ fn App.press_choosing(edit self, key: Key, at: Int) {
 
 fn App.act(edit self, action: Action) {
   known = @journey.history.size
-  @journey.act(action) catch refusal { return @say([words.for_refusal(refusal)]) }
+  @journey.act(action) catch refusal { return @refuse(words.for_refusal(refusal)) }
   @catch_up(@journey.history[known..].map(words.for_event))
 }
 

@@ -193,10 +193,8 @@ fn check_goal(edit state: App, key: Key) {
   (mode, spot, hour) = (copy state.mode, state.journey.spot, state.journey.hour)
   var goal = state.kept?.to
   state.press(key)
-  if mode is :planning(planning) and state.mode is :roaming {
-    if key is :escape and planning.plan is not none and planning.goal != spot {
-      goal = planning.goal
-    }
+  if mode is :planning(target, _) and state.mode is :roaming {
+    if key is :escape and target.plan() is not none and target.spot != spot { goal = target.spot }
 
     if key is :char('x') | :enter { goal = none }
   }

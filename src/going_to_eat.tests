@@ -61,7 +61,7 @@ fn is_refused(take state: App, reason: Str) {
   before = copy state
   sees(edit state, "e", [reason])
   expect app.in_mode(state, before.mode) == before and state.cursor() == before.cursor()
-  expect (state.mode is :planning(_)) == (before.mode is :planning(_))
+  expect (state.mode is :planning(_, _)) == (before.mode is :planning(_, _))
   expect state.shows_whole_map() == before.shows_whole_map()
   expect not frame_after(edit state, "d").text().contains(reason)
 }

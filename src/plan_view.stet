@@ -1,23 +1,23 @@
 // Puts a trip's plan into words.
 import extra/term_ui as ui
 import extra/tui { Run }
-import ./app { Planning }
 import ./game { Game }
 import ./inspect
 import ./looks { colored, plain }
 import ./plants { Plant }
+import ./targets { Target }
 import ./trips { Onward, Plan, Prospect }
 import ./words { hours }
 
 // This takes just the rows that the report and the news do, so that her gut still fits.
-pub fn show(journey: Game, planning: Planning) {
-  place = inspect.report(journey, planning.plan?.way.to else planning.goal).title
+pub fn show(journey: Game, target: Target) {
+  place = inspect.report(journey, target.plan()?.way.to else target.spot).title
   ui.panel("Trip to {place}", height: :fixed(5), padding: (1, 0), () => {
-    for line in lines(planning.plan) { ui.styled_text([line], wraps: false) }
+    for line in lines(target.plan()) { ui.styled_text([line], wraps: false) }
   })
 
   ui.column(height: :fixed(1), padding: (1, 0), () => {
-    if planning.refusal is some(line) { ui.styled_text([line], wraps: false) }
+    if target.refusal is some(line) { ui.styled_text([line], wraps: false) }
   })
 }
 

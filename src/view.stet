@@ -1,7 +1,7 @@
 // Lays out the screen, and passes keys to the App.
 import extra/term_ui as ui
 import extra/tui { Run }
-import ./app { App, Inspecting, Mode, news_lines }
+import ./app { App, Mode, news_lines }
 import ./dialogs
 import ./floodplain { forest_edge }
 import ./game { Game, days, deadline, hours_per_day, max_energy }
@@ -11,6 +11,8 @@ import ./looks { faint, plain, strong }
 import ./map_view
 import ./overview
 import ./plan_view
+import ./targets { Target }
+import ./words
 
 // This runs again after every key, so it changes the state only inside the handler.
 pub fn show(edit state: App) {
@@ -28,8 +30,8 @@ pub fn show(edit state: App) {
     surroundings(state)
   }
 
-  if state.mode is :planning(planning) {
-    plan_view.show(state.journey, planning)
+  if state.mode is :planning(target, _) {
+    plan_view.show(state.journey, target)
   } else if state.mode is not :overview {
     report_and_news(state)
   }
@@ -39,7 +41,7 @@ pub fn show(edit state: App) {
     :help => dialogs.help(state.seed)
     :confirming_quit => dialogs.confirm_quit()
     :ended(how) => dialogs.ending(state.journey, how, state.seed)
-    :roaming | :overview | :inspecting(_) | :planning(_) => {}
+    :roaming | :overview | :inspecting(_) | :planning(_, _) => {}
     :choosing_stone(_) | :choosing_from_pile(_) => {}
   }
 }
@@ -60,7 +62,12 @@ fn report_and_news(state: App) {
   }
 
   // The walk takes its row from the news, so that her gut still fits.
-  walk = if state.mode is :inspecting(inspecting) { inspecting.walk } else { none }
+  walk = if state.mode is :inspecting(target) and target.outlook is not :unplanned {
+    words.for_walk(target.plan())
+  } else {
+    none
+  }
+
   walk_rows = if walk is none { 0 } else { 1 }
   ui.panel(report.title, height: :fixed(4 + walk_rows), padding: (1, 0), () => {
     ui.styled_text([report.finding], wraps: false)
@@ -70,7 +77,7 @@ fn report_and_news(state: App) {
 
   news_rows = news_lines - walk_rows
   ui.column(height: :fixed(news_rows), padding: (1, 0), () => {
-    if state.mode is :inspecting(Inspecting { refusal: some(line), .. }) {
+    if state.mode is :inspecting(Target { refusal: some(line), .. }) {
       ui.styled_text([line], wraps: false)
     } else {
       for line in state.news.last_items(news_rows) { ui.styled_text([line], wraps: false) }
@@ -129,7 +136,7 @@ fn key_line(mode: Mode) -> List<Run> {
       ("t", "plan a trip"),
       ("esc", "back"),
     ]
-    :planning(_) => [
+    :planning(_, _) => [
       ("←↑↓→", "move"),
       ("i", "nearby"),
       ("t", "next bar"),
