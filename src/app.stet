@@ -1,12 +1,14 @@
 // The game as the player meets it: what each key does, and what has been said so far.
 import extra/tui { Key, Run }
 import ./floodplain { Direction, Floodplain, Spot, forest_edge }
-import ./game { Action, Ending, Game }
+import ./game { Action, Ending, Game, Refusal }
+import ./goals { Occasion }
 import ./inspect
 import ./landscape
+import ./moves { Move }
 import ./stones { Stone }
 import ./targets { Target }
-import ./trips
+import ./trips { Hindrance, Loss }
 import ./ways { Way }
 import ./words
 
@@ -167,63 +169,30 @@ fn App.press_planning(edit self, key: Key, target: Target) {
     :char('m') => @mode = :planning(target, not @shows_whole_map())
     :enter => @go(target)
     :char('e') => @go_and_eat(target)
-    :escape =>
-      @stop_planning(if goal == @journey.spot { @kept } else { target.way(@journey) else @kept })
-    :char('x') => @stop_planning(none)
+    :escape => @stop_planning(:chosen(target.way(@journey)))
+    :char('x') => @stop_planning(:canceled)
     else => {}
   }
 }
 
-fn App.stop_planning(edit self, way: Way?) {
-  @keep(way)
+fn App.stop_planning(edit self, occasion: Occasion) {
+  @kept = goals.kept_after(@kept, occasion, @journey)
   @mode = :roaming
-}
-
-// A goal that she has reached is dropped.
-fn App.keep(edit self, way: Way?) {
-  @kept = if way is some(ahead) and not ahead.steps.is_empty() { ahead } else { none }
 }
 
 fn App.step_toward_goal(edit self) {
   step = @kept?.steps[0] else return @refuse(words.no_goal())
-  known = @journey.history.size
-  trips.go(edit @journey, [step]) catch loss { return @refuse(words.for_refused_trip(loss)) }
-  @face(step)
-  @catch_up(@journey.history[known..].map(words.for_event))
+  @make(:step_to_goal(step))
 }
 
 fn App.go(edit self, target: Target) {
   way = target.way(@journey) else return @refuse(words.no_way())
-  (set_out, known) = (@journey.hour, @journey.history.size)
-  trips.go(edit @journey, way.steps) catch loss { return @refuse(words.for_refused_trip(loss)) }
-  for step in way.steps { @face(step) }
-  @stop_planning(none)
-  @catch_up(words.for_trip(@journey.hour - set_out, @journey.history[known..], false))
+  @make(:trip(way))
 }
 
 fn App.go_and_eat(edit self, target: Target) {
   way = target.way(@journey) else return @refuse(words.no_way())
-  (set_out, known) = (@journey.hour, @journey.history.size)
-  _ = trips.go_and_eat(edit @journey, way.steps) catch hindrance {
-    return @refuse(words.for_hindrance(hindrance))
-  }
-
-  for step in way.steps { @face(step) }
-
-  // She reaches a kept goal even in passing, as she would by hand.
-  passed_goal = @kept?.to is some(kept) and kept != way.to and way.leads_over(kept)
-  if passed_goal { @keep(none) }
-  @mode = :roaming
-  @catch_up(words.for_trip(@journey.hour - set_out, @journey.history[known..], passed_goal))
-}
-
-// The reason stays with the spot under the cursor. If there's no cursor, it goes in the news.
-fn App.refuse(edit self, reason: Run) {
-  if edit @mode is :inspecting(target) | :planning(target, _) {
-    target.refusal = reason
-  } else {
-    @say([reason])
-  }
+  @make(:trip_to_eat(way))
 }
 
 // The next gravel bar to the east, then the forest, and then the first bar again.
@@ -286,17 +255,38 @@ fn App.press_choosing(edit self, key: Key, at: Int) {
   if key is :char('c') | :enter { @act(:cough(at)) }
 }
 
-fn App.act(edit self, action: Action) {
-  known = @journey.history.size
-  @journey.act(action) catch refusal { return @refuse(words.for_refusal(refusal)) }
-  @catch_up(@journey.history[known..].map(words.for_event))
+fn App.act(edit self, action: Action) { @make(:action(action)) }
+
+// Everything that she does goes through here.
+fn App.make(edit self, move: Move) {
+  (set_out, known) = (@journey.hour, @journey.history.size)
+  move.make(edit @journey) catch reason {
+    return @refuse(match reason {
+      Refusal(refusal) => words.for_refusal(refusal)
+      Loss(loss) => words.for_refused_trip(loss)
+      Hindrance(hindrance) => words.for_hindrance(hindrance)
+    })
+  }
+
+  events = @journey.history[known..]
+  @say(match move {
+    :action(_) | :step_to_goal(_) => events.map(words.for_event)
+    :trip(_) | :trip_to_eat(_) =>
+      words.for_trip(@journey.hour - set_out, events, goals.is_passed(@kept, move))
+  })
+
+  for step in move.steps() { @face(step) }
+  @kept = goals.kept_after(@kept, :moved(move), @journey)
+  @mode = if @journey.ending() is some(ending) { :ended(ending) } else { :roaming }
 }
 
-// Follows everything that she does.
-fn App.catch_up(edit self, lines: [Run]) {
-  @say(lines)
-  if @kept?.to is some(goal) { @keep(ways.find(@journey.plain, @journey.spot, goal)) }
-  if @journey.ending() is some(ending) { @mode = :ended(ending) }
+// The reason stays with the spot under the cursor. If there's no cursor, it goes in the news.
+fn App.refuse(edit self, reason: Run) {
+  if edit @mode is :inspecting(target) | :planning(target, _) {
+    target.refusal = reason
+  } else {
+    @say([reason])
+  }
 }
 
 // Earlier lines fade, and stay for as long as there's room.
