@@ -1,12 +1,12 @@
 // The boxes that cover the screen: how to play, the end of the journey, and whether to quit.
 import extra/term_ui as ui
 import extra/tui { Run }
-import ./floodplain { forest_edge }
 import ./forecast
 import ./game { Ending, Game, deadline }
 import ./looks { colored, plain, strong }
 import ./plants { Plant }
 import ./stones { Rock }
+import ./words
 
 pub fn help(seed: Int) {
   ui.dialog("help", "Stones for Supper · floodplain {seed}", width: :fixed(76), () => {
@@ -78,12 +78,12 @@ const safe_at_last: List<Text> = [
 ]
 
 pub fn ending(journey: Game, how: Ending, seed: Int) {
-  short_by = (forest_edge - journey.spot.x).with_noun("step", "steps")
+  short_by = words.steps_to_forest(journey.spot)
   (title, color, story) = match how {
     :crossed => (
       "She made it",
       looks.green,
-      "She rattles in under the green trees with {(deadline - journey.hour).with_noun("hour", "hours")} to spare.",
+      "She rattles in under the green trees with {words.hours(deadline - journey.hour)} to spare.",
     )
     :starved => ("Too hungry", looks.red, "Her legs fold under her, {short_by} from the forest.")
     :too_late => (

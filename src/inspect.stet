@@ -36,7 +36,7 @@ pub fn report(journey: Game, spot: Spot) -> Report {
 
   ground = journey.plain.tile(spot).ground
   going = if ground.hours is some(hours) {
-    "A step takes {hours.with_noun("hour", "hours")}."
+    "A step takes {words.hours(hours)}."
   } else {
     "She can't get through."
   }

@@ -1,17 +1,14 @@
 // Lays out the screen, and passes keys to the App.
 import extra/term_ui as ui
 import extra/tui { Run }
-import ./app { App, Mode, news_lines }
+import ./app { App, Mode }
 import ./dialogs
-import ./floodplain { forest_edge }
 import ./game { Game, days, deadline, hours_per_day, max_energy }
 import ./gut_view
-import ./inspect
 import ./looks { faint, plain, strong }
 import ./map_view
 import ./overview
-import ./plan_view
-import ./targets { Target }
+import ./report_view
 import ./words
 
 // This runs again after every key, so it changes the state only inside the handler.
@@ -30,12 +27,7 @@ pub fn show(edit state: App) {
     surroundings(state)
   }
 
-  if state.mode is :planning(target, _) {
-    plan_view.show(state.journey, target)
-  } else if state.mode is not :overview {
-    report_and_news(state)
-  }
-
+  report_view.show(state)
   ui.styled_text(key_line(state.mode), wraps: false)
   match state.mode {
     :help => dialogs.help(state.seed)
@@ -54,37 +46,6 @@ fn surroundings(state: App) {
   })
 }
 
-fn report_and_news(state: App) {
-  report = if state.mode is :choosing_from_pile(at) {
-    inspect.pile_report(state.journey, at)
-  } else {
-    inspect.report(state.journey, state.focus())
-  }
-
-  // The walk takes its row from the news, so that her gut still fits.
-  walk = if state.mode is :inspecting(target) and target.outlook is not :unplanned {
-    words.for_walk(target.plan())
-  } else {
-    none
-  }
-
-  walk_rows = if walk is none { 0 } else { 1 }
-  ui.panel(report.title, height: :fixed(4 + walk_rows), padding: (1, 0), () => {
-    ui.styled_text([report.finding], wraps: false)
-    ui.styled_text([report.detail], wraps: false)
-    if walk is some(line) { ui.styled_text([line], wraps: false) }
-  })
-
-  news_rows = news_lines - walk_rows
-  ui.column(height: :fixed(news_rows), padding: (1, 0), () => {
-    if state.mode is :inspecting(Target { refusal: some(line), .. }) {
-      ui.styled_text([line], wraps: false)
-    } else {
-      for line in state.news.last_items(news_rows) { ui.styled_text([line], wraps: false) }
-    }
-  })
-}
-
 fn status(journey: Game) -> List<Run> {
   day = min(journey.hour / hours_per_day + 1, days)
   color = if journey.energy < 100 {
@@ -99,9 +60,9 @@ fn status(journey: Game) -> List<Run> {
     + looks.gauge(journey.energy, max_energy, 15, color)
     + [
       strong(" {journey.energy}".pad_end(7)),
-      plain("{(forest_edge - journey.spot.x).with_noun("step", "steps")} to go"),
+      plain("{words.steps_to_forest(journey.spot)} to go"),
       faint(" · "),
-      plain("{(deadline - journey.hour).with_noun("hour", "hours")} left"),
+      plain("{words.hours(deadline - journey.hour)} left"),
     ]
 }
 

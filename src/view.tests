@@ -1,6 +1,6 @@
 // What the screen shows apart from the maps: the top line, her gut, the news, the help and the
 // endings.
-import ./floodplain { Floodplain, Spot, start }
+import ./floodplain { Floodplain, Spot, forest_edge, start }
 import ./gut { Gut }
 import ./screens { after, frame_after, picnic_after, playing, rests, sees }
 import ./setups { granite, midway, nearly_full, quartz }

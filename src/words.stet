@@ -1,11 +1,17 @@
-// The game's events and refusals, in the player's words.
+// The sentences of the news, the refusals and a plan, and the phrases that other files share.
+// What's said of a spot is in inspect.stet, and the help and the endings are in dialogs.stet.
 import extra/tui { Run }
-import ./floodplain { Spot }
+import ./floodplain { Spot, forest_edge }
 import ./forecast
 import ./game { Event, Refusal }
 import ./looks { colored, plain }
+import ./plants { Plant }
 import ./stones { Edge, Stone }
-import ./trips { Hindrance, Loss, Plan }
+import ./trips { Hindrance, Loss, Onward, Plan, Prospect }
+
+pub fn hours(count: Int) -> Text { count.with_noun("hour", "hours") }
+
+pub fn steps_to_forest(from: Spot) -> Text { (forest_edge - from.x).with_noun("step", "steps") }
 
 table edge_word(edge: Edge) -> Str {
   0         => "smooth"
@@ -53,8 +59,6 @@ pub fn for_refusal(refusal: Refusal) -> Run {
   })
 }
 
-pub fn hours(count: Int) -> Text { count.with_noun("hour", "hours") }
-
 fn for_loss(loss: Loss) -> Text {
   fate = if loss.ending is :starved { "starve" } else { "run out of time" }
   "she'd {fate} after {hours(loss.hours)}"
@@ -67,6 +71,39 @@ pub fn for_walk(found: Plan?) -> Run {
   match plan.arrival {
     :with_energy(energy) => plain("{walk}, and she'd arrive with {energy} energy.")
     :lost(loss) => colored("{walk}, but {for_loss(loss)}.", looks.red)
+  }
+}
+
+// The most lines that `for_plan` gives.
+pub const plan_lines = 3
+
+pub fn for_plan(found: Plan?) -> List<Run> {
+  var lines: List<Run> = [for_walk(found)]
+  plan = found else return lines
+  lines.push(for_onward(plan.onward))
+  if plan.plant is some((plant, prospect)) { lines.push(for_prospect(plant, prospect)) }
+  lines
+}
+
+fn for_onward(found: Onward?) -> Run {
+  onward = found else return colored("There's no way on from there to the forest.", looks.red)
+  detour = if onward.detour == 0 { "No detour" } else { "A detour of {hours(onward.detour)}" }
+  if onward.hours_to_spare >= 0 {
+    plain("{detour}, with {hours(onward.hours_to_spare)} to spare at the forest.")
+  } else {
+    colored(
+      "{detour}, and she'd be {hours(-onward.hours_to_spare)} short of the forest.",
+      looks.red,
+    )
+  }
+}
+
+fn for_prospect(plant: Plant, prospect: Prospect) -> Run {
+  match prospect {
+    :yields(energy) =>
+      plain("Her stones would get {energy} of the {plant.title}'s {plant.energy} energy.")
+    :no_room => colored("Her stones leave no room for the {plant.title}.", looks.red)
+    :withered => colored("The {plant.title} will have withered when she arrives.", looks.red)
   }
 }
 
