@@ -9,6 +9,13 @@ import ./plants { Plant }
 import ./stones { Rock, Stone }
 import ./words
 
+// `i` goes through the things that are within this many steps of her. The arrows look farther.
+const sight_steps = 12
+
+// She's still pointed to a gravel bar when she's this many columns past it, since turning back
+// would cost her little.
+const bar_leeway = 6
+
 pub data Report { title: Text, finding: Run, detail: Run }
 
 pub fn report(journey: Game, spot: Spot) -> Report {
@@ -128,7 +135,9 @@ table rock_note(rock: Rock) -> Str {
 // The first gravel bar that she hasn't left well behind.
 pub fn next_bar(journey: Game) -> (Rock, Spot)? {
   for stream in journey.plain.streams {
-    if stream.bar is some(bar) and bar.x + 6 >= journey.spot.x { return (stream.rock, bar) }
+    if stream.bar is some(bar) and bar.x + bar_leeway >= journey.spot.x {
+      return (stream.rock, bar)
+    }
   }
 
   none
@@ -143,7 +152,7 @@ fn bar_note(journey: Game) -> Text {
 pub fn sights(journey: Game) -> List<Spot> {
   floodplain.all_spots()
     .filter(
-      spot => spot.distance(journey.spot) <= 12
+      spot => spot.distance(journey.spot) <= sight_steps
         and (journey.plant_at(spot) is not none or journey.best_stone_at(spot) is not none)
     )
     .sorted_by(spot => (spot.distance(journey.spot), -spot.x))

@@ -18,8 +18,10 @@ pub const way_color = Color.rgb(255, 255, 255)
 pub const her_style = Style { color: :rgb(255, 245, 210), bold: true, reverse: true }
 pub const cursor_style = Style { color: :rgb(255, 130, 255), reverse: true, underline: true }
 
-// `marks` are drawn in turn from tile to tile, to give the ground a texture.
+// Each tile shows one of the `marks`, to give the ground a texture.
 pub data GroundLook { background: Color, color: Color, marks: [Str; 4] }
+
+pub fn GroundLook.style(self) -> Style { Style { color: @color, background: @background } }
 
 pub table ground_look(ground: Ground) -> GroundLook {
   :meadow   => GroundLook { background: :rgb(30, 46, 26), color: :rgb(62, 88, 50), marks: ["  ", "  ", " '", "  "] }
@@ -30,6 +32,12 @@ pub table ground_look(ground: Ground) -> GroundLook {
   :pool     => GroundLook { background: :rgb(10, 28, 70), color: :rgb(70, 105, 220), marks: ["≈≈"; 4] }
   :thicket  => GroundLook { background: :rgb(24, 26, 18), color: :rgb(104, 92, 62), marks: ["##"; 4] }
   :forest   => GroundLook { background: :rgb(8, 66, 40), color: :rgb(50, 175, 110), marks: ["▲ ", " ▲", "▲▲", "▲▲"] }
+}
+
+// The drought gives every ground the same colors, and leaves its marks.
+pub fn land_look(ground: Ground, is_dry: Bool) -> GroundLook {
+  look = ground_look(ground)
+  if is_dry { GroundLook { ..look, background: parched, color: dust } } else { look }
 }
 
 pub table plant_symbol(plant: Plant) -> Str {

@@ -41,9 +41,8 @@ fn plant_color(journey: Game, plant: Plant) -> Color {
 }
 
 fn tile_look(journey: Game, spot: Spot, plant_colors: [Color], mark: Mark?) -> Run {
-  ground = looks.ground_look(journey.plain.tile(spot).ground)
-  is_dry = spot.x < journey.dry_columns()
-  background = if is_dry { looks.parched } else { ground.background }
+  land = looks.land_look(journey.plain.tile(spot).ground, is_dry: spot.x < journey.dry_columns())
+  background = land.background
 
   if journey.plant_at(spot) is some(plant) {
     style = Style { color: plant_colors[Int(plant)], background, bold: true }
@@ -55,7 +54,15 @@ fn tile_look(journey: Game, spot: Spot, plant_colors: [Color], mark: Mark?) -> R
     return marks.on_thing(Run { text: looks.rock_symbol(stone.rock), style }, mark)
   }
 
-  scatter = (spot.x * spot.x * 7 + spot.y * spot.y * 13 + spot.x * spot.y * 5) % 31
-  style = Style { color: if is_dry { looks.dust } else { ground.color }, background }
-  marks.on_ground(Run { text: ground.marks[scatter % 4], style }, mark)
+  marks.on_ground(
+    Run { text: land.marks[scatter(spot) % land.marks.size], style: land.style() },
+    mark,
+  )
+}
+
+// A number that looks random from tile to tile, but is always the same for one spot, so the
+// ground's texture doesn't flicker as the map scrolls. The primes are arbitrary, and the squares
+// keep the marks from lining up in stripes.
+fn scatter(spot: Spot) -> Int {
+  (spot.x * spot.x * 7 + spot.y * spot.y * 13 + spot.x * spot.y * 5) % 31
 }

@@ -9,6 +9,7 @@ import ./looks { faint, plain, strong }
 import ./map_view
 import ./overview
 import ./report_view
+import ./strip
 import ./words
 
 // This runs again after every key, so it changes the state only inside the handler.
@@ -22,7 +23,7 @@ pub fn show(edit state: App) {
 
   ui.styled_text(status(state.journey), wraps: false)
   if state.shows_whole_map() {
-    ui.canvas((edit frame) => overview.draw_map(edit frame, state))
+    ui.canvas((edit frame) => overview.draw(edit frame, state))
   } else {
     surroundings(state)
   }
@@ -39,7 +40,7 @@ pub fn show(edit state: App) {
 }
 
 fn surroundings(state: App) {
-  ui.canvas(height: :fixed(1), (edit frame) => overview.draw_route(edit frame, state.journey))
+  ui.canvas(height: :fixed(1), (edit frame) => strip.draw(edit frame, state.journey))
   ui.row(height: :fill, () => {
     ui.canvas((edit frame) => map_view.draw(edit frame, state))
     gut_view.show(state.journey, if state.mode is :choosing_stone(at) { at } else { none })
