@@ -1,13 +1,14 @@
 // Proves that inspecting tells the truth, of the real forecast and the real game. The program
 // doesn't call this.
 import ../digestion { Mouthful }
-import ../floodplain { Direction, Spot }
+import ../floodplain { Spot }
 import ../forecast
 import ../game { Action, Game }
 import ../landscape
 import ../plants { Plant }
 import ../trips { after_steps }
 import ../ways
+import ./meals { meals_of }
 import ./trips as trip_proofs
 
 // She inspects a plant, walks and rests as she likes, eats it, and then walks, rests and eats as
@@ -59,8 +60,7 @@ pub fn trip_to_eat_comes_true(
   due = if inspected is some(plant) { forecast.of_plant(journey.stomach, plant) } else { none }
   spec before = journey
   proof trip_proofs.keeps_to_time(journey, way.steps)
-  proof trip_proofs.changes_no_meal(journey, way.steps)
-  proof steps_keep_promises(journey, way.steps)
+  proof meals.a_walk_keeps_forecasts(journey, way.steps)
   eaten = trips.go_and_eat(edit journey, way.steps) catch _ { return proof_only(true) }
   promised = due else return proof_only(false)
 
@@ -80,11 +80,6 @@ pub fn trip_to_eat_comes_true(
 
   spec digested = journey.condition().meals
   proof_only(is_as_promised and (turn >= digested.size or digested[turn] == meal))
-}
-
-// The meals that have left her gut, and then those that are due to.
-spec fn meals_of(condition: game.Condition) -> List<Mouthful> {
-  condition.meals + condition.gut.meals_due()
 }
 
 spec fn all_meals(journey: Game) -> List<Mouthful> { meals_of(journey.condition()) }
@@ -116,28 +111,12 @@ proof fn keeps_promises(journey: Game, action: Action) {
   }
 
   if action is :walk(_) {
-    cost = 5 + before.gut.weight()
-    an_hour_changes_no_meal(before, cost)
-    an_hour_changes_no_meal(before.after_hour(cost), cost)
+    meals.a_step_keeps_forecasts(before)
   } else {
-    an_hour_changes_no_meal(game.Condition { ..before, gut: journey.move(action).gut }, 3)
+    meals.an_hour_keeps_forecasts(game.Condition { ..before, gut: journey.move(action).gut }, 3)
     if journey.living_plant(journey.spot) is some(plant) {
       digestion.eating_changes_no_earlier_meal(before.gut, plant)
     }
-  }
-}
-
-proof fn steps_keep_promises(journey: Game, steps: [Direction]) {
-  claim meals_of(after_steps(journey, steps).condition) == all_meals(journey)
-
-  if not steps.is_empty() {
-    steps_keep_promises(journey, steps[..steps.size - 1])
-    before = after_steps(journey, steps[..steps.size - 1]).condition
-    cost = 5 + before.gut.weight()
-    an_hour_changes_no_meal(before, cost)
-
-    // A step into mud or a stream takes a second hour.
-    an_hour_changes_no_meal(before.after_hour(cost), cost)
   }
 }
 
@@ -147,13 +126,4 @@ proof fn eating_adds_one_meal(arrival: trips.Progress, plant: Plant) {
     == meals_of(before) + [before.gut.meal_from(plant)]
 
   digestion.eating_changes_no_earlier_meal(before.gut, plant)
-}
-
-proof fn an_hour_changes_no_meal(before: game.Condition, cost: Int) {
-  claim meals_of(before.after_hour(cost)) == meals_of(before)
-  claim every plant: Plant {
-    before.after_hour(cost).gut.meal_from(plant) == before.gut.meal_from(plant)
-  } by {
-    digestion.waiting_changes_no_meal(before.gut, plant)
-  }
 }

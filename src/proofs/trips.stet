@@ -1,12 +1,11 @@
 // Proves that a plan tells the truth, of the real plan and the real trip. The program doesn't call
 // this.
 import ../floodplain { Direction, Spot }
-import ../digestion
-import ../game { Condition, Game }
+import ../game { Game }
 import ../landscape
-import ../plants { Plant }
 import ../trips { after_steps }
 import ../ways
+import ./meals
 
 // She plans a trip and goes at once. It's refused just if the plan said that she'd lose, and
 // otherwise she arrives when and as it said, and finds the plant as it said.
@@ -17,7 +16,7 @@ pub fn plan_comes_true(take journey: Game, goal: Spot) -> ProofOnly<Bool> {
   plan = trips.plan(journey, goal) else return proof_only(true)
   set_out = journey.hour
   proof keeps_to_time(journey, plan.way.steps)
-  proof changes_no_meal(journey, plan.way.steps)
+  proof meals.a_walk_keeps_forecasts(journey, plan.way.steps)
   trips.go(edit journey, plan.way.steps) catch _ { return proof_only(plan.arrival is :lost(_)) }
 
   spec gut = journey.stomach.contents()
@@ -49,31 +48,4 @@ pub proof fn keeps_to_time(journey: Game, steps: [Direction]) {
   }
 
   if not steps.is_empty() { keeps_to_time(journey, steps[..steps.size - 1]) }
-}
-
-pub spec fn has_same_prospects(before: Condition, after: Condition) -> Bool {
-  after.gut.food_room() == before.gut.food_room()
-    and every plant: Plant { after.gut.meal_from(plant) == before.gut.meal_from(plant) }
-}
-
-pub proof fn changes_no_meal(journey: Game, steps: [Direction]) {
-  claim has_same_prospects(journey.condition(), after_steps(journey, steps).condition)
-
-  if not steps.is_empty() {
-    changes_no_meal(journey, steps[..steps.size - 1])
-    before = after_steps(journey, steps[..steps.size - 1]).condition
-    cost = 5 + before.gut.weight()
-    an_hour_changes_no_prospect(before, cost)
-    an_hour_changes_no_prospect(before.after_hour(cost), cost)
-  }
-}
-
-proof fn an_hour_changes_no_prospect(before: Condition, cost: Int) {
-  claim has_same_prospects(before, before.after_hour(cost))
-
-  prove every plant: Plant {
-    before.gut.after_hour().meal_from(plant) == before.gut.meal_from(plant)
-  } by {
-    digestion.waiting_changes_no_meal(before.gut, plant)
-  }
 }
