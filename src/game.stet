@@ -219,7 +219,6 @@ fn Game.pass_hour(edit self, cost: Int) {
 
   // She gains nothing but the energy of the meal that leaves, and loses none of it unless she's
   // full.
-  claim @energy == max(min(old @energy + income_from(old @stomach) - cost, max_energy), 0)
   claim @condition() == (old self).condition().after_hour(cost)
 
   smooth_before = @smooth_stones()
@@ -230,15 +229,6 @@ fn Game.pass_hour(edit self, cost: Int) {
 
   if meal is some(done) { @history.push(:digested(done, max(balance - max_energy, 0))) }
   if @smooth_stones() > smooth_before { @history.push(:wore_smooth) }
-}
-
-// What the next hour of digestion owes her.
-spec fn income_from(stomach: Gut) -> Int {
-  oldest = stomach.foods().first() else return 0
-  plant = oldest.plant
-  if oldest.hours + 1 < plant.hours { return 0 }
-  grinding = oldest.grinding + stomach.grind()
-  min(plant.energy, plant.energy * grinding / (plant.toughness * plant.hours))
 }
 
 fn Game.smooth_stones(self) -> Int { @stomach.stones().count(stone => stone.edge == 0) }

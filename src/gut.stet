@@ -158,35 +158,36 @@ pub fn Gut.cough_up(edit self, at: Int) -> Stone? {
   stone
 }
 
-// An hour of digestion. Every stone grinds the oldest food and is worn by it, while the rest of the
-// food waits. Returns that food if its time is up.
-pub fn Gut.churn(edit self) -> Meal? {
+// What an hour of digestion does to the queue. `left` is the meal that leaves in it.
+spec fn is_churned(before: [Item], after: [Item], left: Meal?) -> Bool {
   // With no food to grind, nothing wears.
-  claim if foods_in(old @queue).is_empty() { result is none and @queue == old @queue }
+  oldest = foods_in(before).first() else return left is none and after == before
 
   // Only the oldest food is ground or leaves, and it's credited with just the grinding that it got.
-  claim if foods_in(old @queue).first() is some(oldest) {
-    spec grinding = oldest.grinding + bare_grind + (old @queue).sum(item => item.bite())
-    spec waiting = foods_in(old @queue)[1..]
-    if oldest.hours + 1 == oldest.plant.hours {
-      result is some(meal)
-        and meal.plant == oldest.plant
-        and meal.grinding == grinding
-        and foods_in(@queue) == waiting
-    } else {
-      result is none
-        and foods_in(@queue).first() is some(ground)
-        and ground.plant == oldest.plant
-        and ground.hours == oldest.hours + 1
-        and ground.grinding == grinding
-        and foods_in(@queue)[1..] == waiting
-    }
+  grinding = oldest.grinding + bare_grind + before.sum(item => item.bite())
+  waiting = foods_in(before)[1..]
+  is_ground = if oldest.hours + 1 == oldest.plant.hours {
+    left is some(meal)
+      and meal.plant == oldest.plant
+      and meal.grinding == grinding
+      and foods_in(after) == waiting
+  } else {
+    left is none
+      and foods_in(after).first() is some(ground)
+      and ground.plant == oldest.plant
+      and ground.hours == oldest.hours + 1
+      and ground.grinding == grinding
+      and foods_in(after)[1..] == waiting
   }
 
   // She keeps every stone, and each gets an hour's wear.
-  claim if foods_in(old @queue).first() is some(oldest) {
-    stones_in(@queue) == stones_in(old @queue).map(stone => stone.worn(oldest.plant.grit))
-  }
+  is_ground and stones_in(after) == stones_in(before).map(stone => stone.worn(oldest.plant.grit))
+}
+
+// An hour of digestion. Every stone grinds the oldest food and is worn by it, while the rest of the
+// food waits. Returns that food if its time is up.
+pub fn Gut.churn(edit self) -> Meal? {
+  claim is_churned(old @queue, @queue, result)
 
   // That's just what the rules of digestion say.
   claim @contents() == (old self).contents().after_hour() and match result {

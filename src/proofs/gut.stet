@@ -38,29 +38,7 @@ proof fn totals(queue: [Item]) {
 
 // What `churn` claims of the queue amounts to an hour of the rules of digestion.
 proof fn is_an_hour_later(before: Gut, after: Gut, left: Meal?) {
-  require if foods_in(before.queue).is_empty() { left is none and after.queue == before.queue }
-  require if foods_in(before.queue).first() is some(oldest) {
-    spec grinding = oldest.grinding + bare_grind + before.queue.sum(item => item.bite())
-    spec waiting = foods_in(before.queue)[1..]
-    if oldest.hours + 1 == oldest.plant.hours {
-      left is some(meal)
-        and meal.plant == oldest.plant
-        and meal.grinding == grinding
-        and foods_in(after.queue) == waiting
-    } else {
-      left is none
-        and foods_in(after.queue).first() is some(ground)
-        and ground.plant == oldest.plant
-        and ground.hours == oldest.hours + 1
-        and ground.grinding == grinding
-        and foods_in(after.queue)[1..] == waiting
-    }
-  }
-
-  require if foods_in(before.queue).first() is some(oldest) {
-    stones_in(after.queue) == stones_in(before.queue).map(stone => stone.worn(oldest.plant.grit))
-  }
-
+  require is_churned(before.queue, after.queue, left)
   claim after.contents() == before.contents().after_hour()
   claim (left is none) == (before.contents().leaving() is none)
   claim if left is some(meal) { before.contents().leaving() == meal.as_mouthful() }
