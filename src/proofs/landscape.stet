@@ -45,9 +45,11 @@ proof fn walks_trail(plain: Floodplain, trail: Trail, at: Int) {
   } else {
     walks_trail(plain, trail, at - 1)
 
-    // She steps to the new row, and then east.
+    // She steps to the new row.
     turn = Spot { x: start.x + at - 1, y: trail.rows[at] }
     routes.reaches_next(plain, Spot { ..turn, y: trail.rows[at - 1] }, turn)
+
+    // Then she steps east.
     routes.reaches_next(plain, turn, Spot { ..turn, x: start.x + at })
   }
 }
@@ -158,7 +160,6 @@ proof fn fords(plain: Floodplain, trail: Trail, stream: Stream, at: Int, goal: S
   claim can_reach(plain, goal)
 
   (x, y, next_y) = (start.x + at, trail.rows[at], trail.rows[at + 1])
-  walks_trail(plain, trail, at)
   walks_trail(plain, trail, at + 1)
   if x + 1 < stream.course[next_y] {
     fords(plain, trail, stream, at + 1, goal)
