@@ -25,7 +25,7 @@ These are the rules that neither SPEC.md nor README.md gives.
 - Plants don't grow back.
 - The whole map shows every stream and gravel bar from the start.
 - The ending's share of the energy judges her grinding, so it counts what she was too full to store.
-- Nothing is saved. After an ending, the next floodplain is the one with the next number, and 0 comes after 4294967295.
+- Nothing is saved. After an ending, the next floodplain is the one with the next number, and 0 comes after the last.
 - Alt with a letter acts as Esc and then that letter. The exception is a capital O, since Esc and O begin some terminals' arrow keys.
 
 ### Her gut

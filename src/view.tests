@@ -13,6 +13,23 @@ test "the screen shows her, the clock and the way to go" {
   expect screen.contains("First, she needs stones.")
 }
 
+test "README.md's first meal goes as it says" {
+  var state = App.new(42)
+  state.show_help()
+  sees(edit state, " ", ["~@", "Gut 0/12"])
+  sees(edit state, "i", [
+    "horsetail, 1 south",
+    "Far too tough for her: 11 of its 45 energy, in 3 hours.",
+    "Needs grind 8 for 3 hours. Takes 1 room. Hard on stones.",
+    "The walk takes 2 hours, and she'd arrive with 390 energy.",
+  ])
+  sees(edit state, "e  ", [
+    "She eats the horsetail: 3 hours in all, and 0 energy from earlier meals.",
+    "The horsetail is barely ground: +11 energy.",
+  ])
+  expect state.journey.energy == 400 + 11 - 19
+}
+
 test "the top line follows her energy and the days" {
   expect picnic_after(rests(23)).contains("Day 1/14   Energy ━━━━━━━━━────── 331 ")
   expect picnic_after(rests(24)).contains("Day 2/14   Energy ━━━━━━━━━────── 328 ")
