@@ -7,7 +7,7 @@
 4. Inspecting tells the truth. If she eats that plant next, by hand or on a trip, and keeps the same stones, it yields what was said. On a trip to eat she eats nothing else.
 5. Stones only ever get smoother, and only by grinding food.
 6. Every floodplain has a way across, and its good stones lie only in certain streambeds, where she can reach them.
-7. Looking costs her nothing. Nor does an action or a trip that's refused, which also leaves her kept goal as it was. Once the journey is over, nothing changes.
+7. Inspecting, planning, the map and the help cost her nothing. Nor does an action or a trip that's refused, which also leaves her kept goal as it was. Once the journey is over, nothing changes.
 8. The plan tells the truth, and inspecting tells of the same walk. If she goes now, she arrives in those hours with that energy, and finds the plant as the plan said.
 9. A trip leaves everything just as the same steps by hand would, and never loses the journey.
 10. No way on foot is quicker than the one shown, and "no way" means that there's none.

@@ -64,7 +64,7 @@ A plan gives the hours of the quickest way to its goal, her energy on arrival, t
 Enter cancels a kept goal, but `e` doesn't, so she can forage with `i` and `e` and then go on with `.`. The exception is a trip to eat that reaches the goal, which drops it. If the trip passes over the goal and ends elsewhere, the news says so. She won't go and eat if the plant will have withered or won't fit when she arrives, or if she wouldn't last the walk and the hour of eating. The plan's figures leave that hour out.
 
 ## What's proved
-`stet prove --thorough` proves the statements in this part for every input. The claims compare the code with rules that are written apart from it, in src/digestion.stet, src/game_rules.stet, src/landscape_rules.stet, src/routes.stet, src/way_rules.stet and src/trip_rules.stet. Both read the same tables of plants and rocks, so no proof says that the numbers in those are right. The proofs are about calls that return, and don't rule out a panic. Indexes and arithmetic that aren't proved safe are checked at run time.
+`stet prove --thorough` proves the statements in this part for every input. They're about the game's own workings, and leave the keys and the drawing of the screen to the next part. The claims compare the code with rules that are written apart from it, in src/digestion.stet, src/game_rules.stet, src/landscape_rules.stet, src/routes.stet, src/way_rules.stet and src/trip_rules.stet. Both read the same tables of plants and rocks, so no proof says that the numbers in those are right. The proofs are about calls that return, and don't rule out a panic. Indexes and arithmetic that aren't proved safe are checked at run time.
 
 **Her gut**
 - Stones and food never take more than her stomach's 12 units of room, and the gut accepts whatever fits.
